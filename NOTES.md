@@ -1,0 +1,14 @@
+# Notes
+
+## Open questions about the spec
+- SPEC.md doesn't say whose slices these are. They follow Python's, which is what most people mean by start, stop and step.
+- It doesn't say which way an intersection runs when its two parts run opposite ways. It runs the way of the first.
+- It doesn't say whether assigning may change a list's length. As in Python, it may through a slice whose step is 1. Any other assignment needs one value for each position.
+
+## Rules that must always hold
+1. A slice selects its start, and then each step up to its stop, and never a position outside the list.
+2. Applying a composed slice gives what applying its two parts in turn gives.
+3. An intersection selects exactly the positions that both parts select.
+4. A chunk plan names only chunks that hold a selected item, each once, and its pieces put the items back in the order that was asked for.
+5. Assigning or deleting through a slice touches no other item, and an edit that's refused changes nothing.
+6. No start, stop, step or length is so large that the arithmetic overflows, or has to walk through the positions.
