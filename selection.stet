@@ -42,6 +42,22 @@ fn Selection.at(self, index: Int) -> Length {
   @first + index * @step
 }
 
+// Returns the index at which a position is selected, or none if it isn't.
+pub fn Selection.find(self, position: Int) -> Length? {
+  claim (result is not none) == @selects(position)
+  claim if result is some(index) { index < @count and @position(index) == position }
+
+  if position < 0 { return none }
+  index = (position - @first) / @step
+  if @get(index) == position { index } else { none }
+}
+
+pub fn Selection.has(self, position: Int) -> Bool {
+  claim result == @selects(position)
+
+  @find(position) is not none
+}
+
 // Whether a list of this length has every position.
 pub fn Selection.fits(self, length: Length) -> Bool {
   claim result == every i in 0..@count { @position(i) < length }
@@ -56,5 +72,62 @@ pub fn Selection.positions(self) -> List<Int> {
   List.filled_by(@count, index => @at(index))
 }
 
+// Slices this selection as if it were a list. Applying the result is the same as applying this
+// selection and then `inner`.
+pub fn Selection.then(self, inner: Slice) -> Selection {
+  spec chosen = inner.resolve(@count)
+
+  claim result.count == chosen.count
+  claim every i in 0..result.count { result.position(i) == @position(chosen.position(i)) }
+
+  @pick(inner.resolve(@count))
+}
+
+// Returns the positions that come at these indexes.
+fn Selection.pick(self, indexes: Selection) -> Selection {
+  proved require indexes.fits(@count)
+  claim result.count == indexes.count
+  claim every i in 0..result.count { result.position(i) == @position(indexes.position(i)) }
+
+  if indexes.count == 0 { return indexes }
+  first = @at(indexes.first)
+  if indexes.count == 1 { return Selection.of(first, 1, 1) }
+  Selection.of(first, @at(indexes.at(1)) - first, indexes.count)
+}
+
+// Returns the same positions in the opposite order.
+pub fn Selection.reversed(self) -> Selection {
+  claim result.count == @count
+  claim every i in 0..@count { result.position(i) == @position(@count - 1 - i) }
+
+  if @count <= 1 { self } else { Selection.of(@at(@count - 1), -@step, @count) }
+}
+
+// Returns the same positions, lowest first.
+pub fn Selection.ascending(self) -> Selection {
+  claim result.step > 0 and result.count == @count
+  claim every position: Int { result.selects(position) == @selects(position) }
+
+  if @step > 0 { self } else { @reversed() }
+}
+
+// Returns a slice that selects these positions from any list that has them all.
+pub fn Selection.slice(self) -> Slice {
+  claim every length: Length {
+    if @fits(length) { result.resolve(length) == self }
+  }
+
+  if @count == 0 { return Slice { start: 0, stop: 0 } }
+  stop = @at(@count - 1) + @step.sign()
+
+  // A stop of -1 would count from the end, so running back to the first item needs an open end.
+  Slice { start: @first, stop: if stop >= 0 { stop } else { none }, step: @step }
+}
+
 // The position at an index, as claims refer to it.
 pub spec fn Selection.position(self, index: Int) -> Int { @first + index * @step }
+
+// Whether some index has this position.
+pub spec fn Selection.selects(self, position: Int) -> Bool {
+  any index in 0..@count { @position(index) == position }
+}
