@@ -27,6 +27,8 @@ fn Selection.of(first: Int, step: Int, count: Length) -> Selection {
   }
 }
 
+fn Selection.empty() -> Selection { Selection { first: 0, step: 1, count: 0 } }
+
 // Returns the position that comes at this index, counting from 0, or none if there isn't one.
 pub fn Selection.get(self, index: Int) -> Length? {
   claim (result is not none) == (0 <= index < @count)
