@@ -16,6 +16,15 @@ pub type Selection {
 
 Selection is Equal
 
+// A selection was used on too few items. `position` is its highest.
+pub data OutOfRange { position: Int, length: Int }
+
+OutOfRange is Shown {
+  fn text(self) -> LogLine {
+    "position {@position} is selected, but the length is {@length}"
+  }
+}
+
 fn Selection.of(first: Int, step: Int, count: Length) -> Selection {
   proved require count == 0 or 0 <= first < Int.max_value()
   proved require count <= 1 or (step != 0 and 0 <= first + (count - 1) * step < Int.max_value())
@@ -65,6 +74,16 @@ pub fn Selection.fits(self, length: Length) -> Bool {
   claim result == every i in 0..@count { @position(i) < length }
 
   @count == 0 or max(@first, @at(@count - 1)) < length
+}
+
+// Refuses a selection that was resolved against a longer list, since leaving out its missing
+// positions would silently lose items.
+fn Selection.check_fits(self, length: Length) fails OutOfRange {
+  claim succeeds == @fits(length)
+
+  if not @fits(length) {
+    fail OutOfRange { position: max(@first, @at(@count - 1)), length }
+  }
 }
 
 // Lists the positions in order.
