@@ -1,0 +1,53 @@
+import slices { OutOfRange, Slice, WrongCount }
+import ./model { selected, slices_within }
+
+fn letters() -> List<Text> { ["a", "b", "c", "d", "e"] }
+
+test "reading agrees with the plain version" (items: [Text], slice: Slice) {
+  expected = selected(slice, items.size).map(position => items[position])
+  expect slice.read(items) == expected and slice.resolve(items.size).read(items) == expected
+}
+
+fn assigned(slice: Slice, values: Str) -> Text {
+  var items = letters()
+  slice.assign(edit items, values.char_list().map(letter => "{letter}"))
+  items.join("")
+}
+
+// These answers are Python's.
+test assigned {
+  Slice { step: -2 }, "XYZ"                => "ZbYdX"
+  Slice { start: 1, stop: 3 }, "WXYZ"      => "aWXYZde"
+  Slice { start: 1, stop: -1 }, ""         => "ae"
+  Slice { start: 3, stop: 1 }, "X"         => "abcXde"
+  Slice { start: 99 }, "X"                 => "abcdeX"
+  Slice { stop: -99 }, "X"                 => "Xabcde"
+  Slice { start: 3, stop: 3, step: 2 }, "" => "abcde"
+}
+
+test "assigning replaces the selected items and no others" {
+  for slice in slices_within(6) {
+    positions = selected(slice, 5)
+    values = positions.map(position => "new {position}")
+    var by_slice = letters(), by_selection = letters(), expected = letters()
+    for index, position in positions { expected[position] = values[index] }
+    slice.assign(edit by_slice, values)
+    slice.resolve(5).assign(edit by_selection, values)
+    expect by_slice == expected and by_selection == expected
+  }
+}
+
+test "the wrong number of values changes nothing" {
+  var items = letters()
+  expect Slice { step: -1 }.assign(edit items, ["x"]) fails WrongCount { selected: 5, given: 1 }
+  expect Slice {}.resolve(5).assign(edit items, ["x"]) fails WrongCount { selected: 5, given: 1 }
+  expect items == letters()
+}
+
+test "a selection that reaches past the list changes nothing" {
+  var items = letters()
+  selection = Slice { step: 5 }.resolve(6)
+  expect selection.read(items) fails OutOfRange { position: 5, length: 5 }
+  expect selection.assign(edit items, ["x", "y"]) fails OutOfRange { position: 5, length: 5 }
+  expect items == letters()
+}
