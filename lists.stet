@@ -84,6 +84,45 @@ fn Selection.scatter<T: Copy>(self, edit items: [T], values: [T]) fails WrongCou
   }
 }
 
+// Removes the selected items. The others keep their order.
+pub fn Slice.delete<T>(self, edit items: List<T>) {
+  claim identical(items, @resolve(old items.size).unselected(old items))
+
+  @resolve(items.size).remove_from(edit items)
+}
+
+// Removes the selected items. The others keep their order.
+pub fn Selection.delete<T>(self, edit items: List<T>) fails OutOfRange {
+  claim succeeds == @fits(old items.size)
+  claim identical(items, if succeeds { @unselected(old items) } else { old items })
+
+  @check_fits(items.size)
+  @remove_from(edit items)
+}
+
+// Makes one pass from the lowest selected position. Swapping carries the removed items to the end,
+// so nothing is copied or allocated.
+fn Selection.remove_from<T>(self, edit items: List<T>) {
+  proved require @fits(items.size)
+  claim identical(items, @unselected(old items))
+
+  if @count == 0 { return }
+  targets = @ascending()
+  proof none_selected_before(self, items, targets.first)
+  var removed = 0
+  for at in targets.first..items.size {
+    invariant items.size == old items.size and 0 <= removed <= targets.count and removed <= at
+    invariant removed == 0 or targets.position(removed - 1) < at
+    invariant removed == targets.count or at <= targets.position(removed)
+    invariant identical(items[..at - removed], @unselected((old items)[..at]))
+    invariant every i in at..items.size { identical(items[i], (old items)[i]) }
+
+    if targets.get(removed) == at { removed += 1 } else { items.swap(at - removed, at) }
+  }
+
+  items.truncate(items.size - removed)
+}
+
 // `answer` is the items at the selected positions, in order.
 pub spec fn Selection.reads_as<T: Exact>(self, items: [T], answer: [T]) -> Bool {
   answer.size == @count and every i in 0..@count {
@@ -96,4 +135,19 @@ pub spec fn Selection.assigns_as<T: Exact>(self, before: [T], values: [T], after
   after.size == before.size
     and @reads_as(after, values)
     and every at in 0..after.size { @selects(at) or identical(after[at], before[at]) }
+}
+
+// The items whose positions aren't selected, in order.
+pub spec fn Selection.unselected<T: Exact>(self, items: [T]) -> [T] {
+  if items.is_empty() { return [] }
+  last = items.size - 1
+  @unselected(items[..last]) + if @selects(last) { [] } else { [items[last]] }
+}
+
+proof fn none_selected_before<T: Exact>(selection: Selection, items: [T], end: Int) {
+  require 0 <= end <= items.size, every at in 0..end { not selection.selects(at) }
+  claim identical(selection.unselected(items[..end]), items[..end])
+  decreases end
+
+  if end > 0 { none_selected_before(selection, items, end - 1) }
 }

@@ -37,6 +37,31 @@ test "assigning replaces the selected items and no others" {
   }
 }
 
+test "deleting keeps the other items in order" {
+  for slice in slices_within(6) {
+    var by_slice = letters(), by_selection = letters(), expected = letters()
+    for position in reverse selected(slice, 5).sorted() { expected.remove(position) }
+    slice.delete(edit by_slice)
+    slice.resolve(5).delete(edit by_selection)
+    expect by_slice == expected and by_selection == expected
+  }
+}
+
+unique type Ticket { number: Int }
+
+test "items that can't be copied can be deleted" {
+  var tickets = List.filled_by(5, number => Ticket { number })
+  Slice { step: -3 }.delete(edit tickets)
+  expect tickets.map(ticket => ticket.number) == [0, 2, 3]
+}
+
+test "items may be borrowed" {
+  var words = "one two three four".words().list()
+  Slice { step: 2 }.assign(edit words, ["1", "3"])
+  Slice { start: -1 }.delete(edit words)
+  expect Slice { step: -1 }.read(words).join(" ") == "3 two 1"
+}
+
 test "the wrong number of values changes nothing" {
   var items = letters()
   expect Slice { step: -1 }.assign(edit items, ["x"]) fails WrongCount { selected: 5, given: 1 }
@@ -48,6 +73,7 @@ test "a selection that reaches past the list changes nothing" {
   var items = letters()
   selection = Slice { step: 5 }.resolve(6)
   expect selection.read(items) fails OutOfRange { position: 5, length: 5 }
+  expect selection.delete(edit items) fails OutOfRange { position: 5, length: 5 }
   expect selection.assign(edit items, ["x", "y"]) fails OutOfRange { position: 5, length: 5 }
   expect items == letters()
 }
