@@ -1,0 +1,30 @@
+// A program that uses the package. A fortnight's readings are stored in uneven chunks, and it
+// fetches some of them without joining the chunks.
+import slices { Chunks, Slice }
+
+fn main() {
+  stored: List<List<Int>> = [[10, 11, 12, 13], [], [14, 15], [16], [17, 18, 19, 20, 21, 22, 23]]
+  chunks = Chunks(stored.map(chunk => chunk.size))
+
+  thirds = Slice { step: -3 }.resolve(chunks.length())
+  evens = Slice { step: 2 }.resolve(chunks.length())
+  Console.print("every third position, backward: {thirds.positions()}")
+  Console.print(
+    "without the first and the last: {thirds.then(Slice { start: 1, stop: -1 }).positions()}"
+  )
+  Console.print("those that are even: {thirds.intersect(evens).positions()}")
+
+  // The pieces come in the answer's order, so joining what they read is enough.
+  var answer = List<Int>()
+  for piece in chunks.plan(thirds) {
+    part = piece.within.read(stored[piece.chunk])
+    Console.print("chunk {piece.chunk} gives {part}, which goes at {piece.offset}")
+    answer.append(part)
+  }
+
+  Console.print("read: {answer}")
+  Slice { stop: 2 }.assign(edit answer, [0])
+  Console.print("with 0 in place of the first two: {answer}")
+  Slice { step: 2 }.delete(edit answer)
+  Console.print("with every other one deleted: {answer}")
+}
