@@ -57,6 +57,7 @@ pub fn Chunks.length(self) -> Length {
 // Returns a piece for each chunk that holds a selected item, in the selection's order. It searches
 // for each of those chunks, so it visits neither the others nor the items.
 pub fn Chunks.plan(self, selection: Selection) -> List<Piece> fails OutOfRange {
+  claim terminates
   claim succeeds == selection.fits(@length())
   claim if succeeds {
     (every piece in result { @is_part(piece, selection) })
