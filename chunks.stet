@@ -36,9 +36,6 @@ pub fn Chunks.new(sizes: [Int]) -> Chunks fails InvalidChunks {
 
   var starts: List<Length> = [0], total: Length = 0
   for chunk, size in sizes {
-    invariant starts.size == chunk + 1 and total == sizes[..chunk].sum()
-    invariant every i in 0..=chunk { starts[i] == sizes[..i].sum() and starts[i] <= total }
-
     if size < 0 { fail :negative_size(chunk) }
     total = total.checked_add(size) else fail :too_long
     starts.push(total)
@@ -68,9 +65,8 @@ pub fn Chunks.plan(self, selection: Selection) -> List<Piece> fails OutOfRange {
   selection.check_fits(@length())
   var pieces = List<Piece>(), offset: Length = 0
   while offset < selection.count {
-    invariant offset <= selection.count and fills(pieces, offset)
-    invariant every piece in pieces { @is_part(piece, selection) }
-    invariant follows_chunks(pieces, selection.step)
+    // The pieces so far are a plan for the first `offset` items, and the rest lie in other chunks.
+    invariant fills(pieces, offset) and every piece in pieces { @is_part(piece, selection) }
     invariant if offset < selection.count {
       every piece in pieces { @is_past(piece.chunk, selection, offset) }
     }

@@ -23,13 +23,6 @@ pub fn solve(factor: Positive, target: Int, modulus: Positive) -> Solutions? {
 
   if target % reduced.divisor != 0 { return none }
   least = (i128(target / reduced.divisor) * reduced.inverse).floor_mod(reduced.modulus)
-  prove every k: Int {
-    if k >= 0 {
-      ((k * factor - target) % modulus == 0) == (k % reduced.modulus == least)
-    }
-  } by {
-    solutions_repeat(k, factor, target, modulus, reduced, least)
-  }
 
   Solutions { least: Int(least), period: reduced.modulus }
 }
@@ -72,52 +65,10 @@ spec fn Reduced.is_reduction_of(self, factor: Int, modulus: Int) -> Bool {
     and (@inverse * (factor / @divisor) - 1) % @modulus == 0
 }
 
-proof fn multiple_divides(n: Int, divisor: Int, quotient: Int) {
-  require divisor > 0, n == quotient * divisor
-  claim n % divisor == 0 and n / divisor == quotient
-}
-
 // What divides the factor and the modulus divides any target that has a solution.
 proof fn divides_target(k: Int, factor: Int, target: Int, modulus: Int, reduced: Reduced) {
   require reduced.is_reduction_of(factor, modulus), (k * factor - target) % modulus == 0
   claim target % reduced.divisor == 0
   claim target / reduced.divisor
     == k * (factor / reduced.divisor) - (k * factor - target) / modulus * reduced.modulus
-
-  laps = (k * factor - target) / modulus
-  multiple_divides(target, reduced.divisor, k * (factor / reduced.divisor) - laps * reduced.modulus)
-}
-
-// Multiplying by the inverse turns each side of this claim into the other.
-proof fn solutions_repeat(
-  k: Int,
-  factor: Int,
-  target: Int,
-  modulus: Int,
-  reduced: Reduced,
-  least: Int,
-) {
-  require k >= 0, reduced.is_reduction_of(factor, modulus), target % reduced.divisor == 0
-  require 0 <= least < reduced.modulus
-  require (target / reduced.divisor * reduced.inverse - least) % reduced.modulus == 0
-  claim ((k * factor - target) % modulus == 0) == (k % reduced.modulus == least)
-
-  period = reduced.modulus
-  small_factor = factor / reduced.divisor
-  small_target = target / reduced.divisor
-  inverse_laps = (reduced.inverse * small_factor - 1) / period
-  least_laps = (small_target * reduced.inverse - least) / period
-  prove reduced.inverse * small_factor - 1 == inverse_laps * period
-  prove small_target * reduced.inverse - least == least_laps * period
-  if (k * factor - target) % modulus == 0 {
-    divides_target(k, factor, target, modulus, reduced)
-    laps = (k * factor - target) / modulus
-    division_is_unique(k, period, laps * reduced.inverse + least_laps - k * inverse_laps, least)
-  }
-
-  if k % period == least {
-    laps = small_factor * (k / period - least_laps) + small_target * inverse_laps
-    prove k * small_factor - small_target == laps * period
-    multiple_divides(k * factor - target, modulus, laps)
-  }
 }

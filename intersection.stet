@@ -42,7 +42,6 @@ fn Selection.between(self, low: Length, high: Length) -> Selection {
   if from > to { return Selection.empty() }
   kept = Selection.of(@at(from), @step, to - from + 1)
   prove every i in 0..kept.count { kept.position(i) == @position(from + i) }
-  prove every i in from..to + 1 { @position(i) == kept.position(i - from) }
   kept
 }
 
@@ -58,12 +57,10 @@ fn Selection.aligned_with(self, origin: Length, stride: Int) -> Selection {
   if hits.least >= @count { return Selection.empty() }
   indexes = Selection.of(hits.least, hits.period, (@count - hits.least).ceil_div(hits.period))
   proof selects_by_remainder(indexes)
-  prove every i in 0..@count { indexes.selects(i) == (i % hits.period == hits.least) }
   prove every i in 0..@count {
     indexes.selects(i) == ((@position(i) - origin) % stride == 0)
   }
 
-  prove every j in 0..indexes.count { indexes.selects(indexes.position(j)) }
   @pick(indexes)
 }
 

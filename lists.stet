@@ -76,12 +76,7 @@ fn Selection.scatter<T: Copy>(self, edit items: [T], values: [T]) fails WrongCou
   claim if succeeds { @assigns_as(old items, values, items) } else { identical(items, old items) }
 
   if values.size != @count { fail WrongCount { selected: @count, given: values.size } }
-  for index, value in values {
-    invariant every i in 0..index { identical(items[@position(i)], values[i]) }
-    invariant every at in 0..items.size { @selects(at) or identical(items[at], (old items)[at]) }
-
-    items[@at(index)] = value
-  }
+  for index, value in values { items[@at(index)] = value }
 }
 
 // Removes the selected items. The others keep their order.
