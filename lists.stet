@@ -6,7 +6,9 @@ part of slices
 pub data WrongCount { selected: Int, given: Int }
 
 WrongCount is Shown {
-  fn text(self) -> LogLine { "can't assign {@given} values to {@selected} positions" }
+  fn text(self) -> LogLine {
+    "each position needs one value: {@selected} selected, {@given} given"
+  }
 }
 
 // Returns copies of the selected items, in the slice's order.

@@ -1,0 +1,9 @@
+import slices { InvalidChunks, OutOfRange, WrongCount }
+
+test "a failure says what was wrong" {
+  expect "{OutOfRange { position: 7, length: 5 }}" == "position 7 is selected, but the length is 5"
+  expect "{WrongCount { selected: 3, given: 1 }}"
+    == "each position needs one value: 3 selected, 1 given"
+  expect "{InvalidChunks.negative_size(2)}" == "chunk 2 has a negative size"
+  expect "{InvalidChunks.too_long}" == "the chunks' total size doesn't fit in an Int"
+}
