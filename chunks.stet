@@ -56,6 +56,7 @@ pub fn Chunks.length(self) -> Length {
 pub fn Chunks.plan(self, selection: Selection) -> List<Piece> fails OutOfRange {
   claim terminates
   claim succeeds == selection.fits(@length())
+  claim if fails OutOfRange(failure) { selection.is_overrun(@length(), failure) }
   claim if succeeds {
     (every piece in result { @is_part(piece, selection) })
       and fills(result, selection.count)

@@ -22,6 +22,7 @@ pub fn Slice.read<T: Copy>(self, items: [T]) -> List<T> {
 pub fn Selection.read<T: Copy>(self, items: [T]) -> List<T> fails OutOfRange {
   claim succeeds == @fits(items.size)
   claim if succeeds { @reads_as(items, result) }
+  claim if fails OutOfRange(failure) { @is_overrun(items.size, failure) }
 
   @check_fits(items.size)
   @gather(items)
@@ -64,6 +65,7 @@ pub fn Selection.assign<T: Copy>(self, edit items: [T], values: [T]) fails OutOf
   from values
 
   claim succeeds == (@fits(items.size) and values.size == @count)
+  claim if fails OutOfRange(failure) { @is_overrun(items.size, failure) }
   claim if succeeds { @assigns_as(old items, values, items) } else { identical(items, old items) }
 
   @check_fits(items.size)
@@ -91,6 +93,7 @@ pub fn Slice.delete<T>(self, edit items: List<T>) {
 // Removes the selected items. The others keep their order.
 pub fn Selection.delete<T>(self, edit items: List<T>) fails OutOfRange {
   claim succeeds == @fits(old items.size)
+  claim if fails OutOfRange(failure) { @is_overrun(old items.size, failure) }
   claim identical(items, if succeeds { @unselected(old items) } else { old items })
 
   @check_fits(items.size)

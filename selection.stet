@@ -80,6 +80,7 @@ pub fn Selection.fits(self, length: Length) -> Bool {
 // positions would silently lose items.
 fn Selection.check_fits(self, length: Length) fails OutOfRange {
   claim succeeds == @fits(length)
+  claim if fails OutOfRange(failure) { @is_overrun(length, failure) }
 
   if not @fits(length) {
     fail OutOfRange { position: max(@first, @at(@count - 1)), length }
@@ -151,4 +152,13 @@ pub spec fn Selection.position(self, index: Int) -> Int { @first + index * @step
 // Whether some index has this position.
 pub spec fn Selection.selects(self, position: Int) -> Bool {
   any index in 0..@count { @position(index) == position }
+}
+
+// The failure holds this length and the highest selected position, which a list of that length
+// doesn't have.
+pub spec fn Selection.is_overrun(self, length: Int, failure: OutOfRange) -> Bool {
+  failure.length == length
+    and failure.position >= length
+    and @selects(failure.position)
+    and every i in 0..@count { @position(i) <= failure.position }
 }

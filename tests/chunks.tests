@@ -63,4 +63,8 @@ test "sizes that no list has are refused" {
 
 test "a selection that reaches past the chunks is refused" {
   expect Chunks([2, 3]).plan(Slice {}.resolve(6)) fails OutOfRange { position: 5, length: 5 }
+  for step in [4, -4] {
+    selection = Slice { step }.resolve(9)
+    expect Chunks([2, 3]).plan(selection) fails OutOfRange { position: 8, length: 5 }
+  }
 }

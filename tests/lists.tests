@@ -77,3 +77,13 @@ test "a selection that reaches past the list changes nothing" {
   expect selection.assign(edit items, ["x", "y"]) fails OutOfRange { position: 5, length: 5 }
   expect items == letters()
 }
+
+test "a backward selection that doesn't fit reports its highest position, which comes first" {
+  var items = letters()
+  selection = Slice { step: -4 }.resolve(10)
+  expect selection.positions() == [9, 5, 1]
+  expect selection.read(items) fails OutOfRange { position: 9, length: 5 }
+  expect selection.delete(edit items) fails OutOfRange { position: 9, length: 5 }
+  expect selection.assign(edit items, ["x", "y", "z"]) fails OutOfRange { position: 9, length: 5 }
+  expect items == letters()
+}
