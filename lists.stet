@@ -44,6 +44,10 @@ pub fn Slice.assign<T: Copy>(self, edit items: List<T>, values: [T]) fails Wrong
   spec start = min(@walk(old items.size, 0), old items.size)
 
   claim succeeds == (@step == 1 or values.size == selection.count)
+  claim if fails WrongCount { selected, given } {
+    selected == selection.count and given == values.size
+  }
+
   claim if fails {
     identical(items, old items)
   } else if @step == 1 {
@@ -65,8 +69,12 @@ pub fn Selection.assign<T: Copy>(self, edit items: [T], values: [T]) fails OutOf
   from values
 
   claim succeeds == (@fits(items.size) and values.size == @count)
-  claim if fails OutOfRange(failure) { @is_overrun(items.size, failure) }
   claim if succeeds { @assigns_as(old items, values, items) } else { identical(items, old items) }
+
+  // A selection that doesn't fit is reported first, whatever the number of values.
+  claim (fails OutOfRange(_)) == not @fits(items.size)
+  claim if fails OutOfRange(failure) { @is_overrun(items.size, failure) }
+  claim if fails WrongCount { selected, given } { selected == @count and given == values.size }
 
   @check_fits(items.size)
   @scatter(edit items, values)

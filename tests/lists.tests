@@ -69,6 +69,24 @@ test "the wrong number of values changes nothing" {
   expect items == letters()
 }
 
+test "too few or too many values are reported with both counts" {
+  var items = letters()
+  slice = Slice { step: each(2, -2) }
+  values: List<Text> = List.filled(each(0, 2, 4, 6), "x")
+  expected = WrongCount { selected: 3, given: values.size }
+  expect slice.assign(edit items, values) fails WrongCount(failure) and failure == expected
+  expect slice.resolve(5).assign(edit items, values) fails WrongCount(other) and other == expected
+  expect items == letters()
+}
+
+test "a selection that doesn't fit is reported before a wrong number of values" {
+  var items = letters()
+  selection = Slice { step: each(4, -4) }.resolve(9)
+  values: List<Text> = List.filled(each(0, 2, 4), "x")
+  expect selection.assign(edit items, values) fails OutOfRange { position: 8, length: 5 }
+  expect items == letters()
+}
+
 test "a selection that reaches past the list changes nothing" {
   var items = letters()
   selection = Slice { step: 5 }.resolve(6)
