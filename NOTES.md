@@ -18,3 +18,4 @@
 - A Selection doesn't remember the length that it was resolved against. It means the same positions in a longer list, and two from different lengths can be intersected.
 - Assigning through a Slice whose step is 1, and which selects nothing, inserts the values at its start.
 - If a Selection doesn't fit and is also given the wrong number of values, `assign` reports `OutOfRange`.
+- If several chunk sizes are wrong, `Chunks` reports the first: a negative size with its chunk's number, counted from 0, or `too_long` if the total has overflowed before that.

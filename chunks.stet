@@ -28,10 +28,16 @@ pub data Piece { chunk: Size, within: Selection, offset: Length }
 
 // Takes the size of each chunk, in order. A chunk may be empty.
 pub fn Chunks.new(sizes: [Int]) -> Chunks fails InvalidChunks {
-  claim succeeds == (sizes.all(size => size >= 0) and sizes.sum() <= Int.max_value())
+  claim succeeds == are_valid(sizes)
   claim if succeeds {
     result.count() == sizes.size
       and every i in 0..=sizes.size { result.start(i) == sizes[..i].sum() }
+  }
+
+  // The failure is about the first chunk that's wrong.
+  claim if fails :negative_size(chunk) { is_first_invalid(sizes, chunk) and sizes[chunk] < 0 }
+  claim if fails :too_long {
+    any chunk in 0..sizes.size { is_first_invalid(sizes, chunk) and sizes[chunk] >= 0 }
   }
 
   var starts: List<Length> = [0], total: Length = 0
@@ -97,6 +103,16 @@ fn Chunks.piece_from(self, selection: Selection, offset: Length) -> Piece {
   room = if selection.step > 0 { @starts[chunk + 1] - 1 - position } else { first }
   count = min(room / selection.step.abs() + 1, selection.count - offset)
   Piece { chunk, within: Selection.of(first, selection.step, count), offset }
+}
+
+// Some list could be stored in chunks of these sizes.
+pub spec fn are_valid(sizes: [Int]) -> Bool {
+  sizes.all(size => size >= 0) and sizes.sum() <= Int.max_value()
+}
+
+// The sizes are valid up to this chunk, and aren't once it's added.
+pub spec fn is_first_invalid(sizes: [Int], chunk: Int) -> Bool {
+  0 <= chunk < sizes.size and are_valid(sizes[..chunk]) and not are_valid(sizes[..chunk + 1])
 }
 
 pub spec fn Chunks.count(self) -> Int { @starts.size - 1 }

@@ -61,6 +61,13 @@ test "sizes that no list has are refused" {
   expect Chunks([Int.max_value(), 1]) fails :too_long
 }
 
+test "the failure is about the first chunk that's wrong" {
+  expect Chunks([-7]) fails :negative_size(0)
+  expect Chunks([5, 0, 4, -9, 8, -2]) fails :negative_size(3)
+  expect Chunks([Int.max_value(), 0, Int.min_value(), 1]) fails :negative_size(2)
+  expect Chunks([Int.max_value(), 1, -1]) fails :too_long
+}
+
 test "a selection that reaches past the chunks is refused" {
   expect Chunks([2, 3]).plan(Slice {}.resolve(6)) fails OutOfRange { position: 5, length: 5 }
   for step in [4, -4] {
