@@ -40,8 +40,15 @@ pub fn Chunks.new(sizes: [Int]) -> Chunks fails InvalidChunks {
     any chunk in 0..sizes.size { is_first_invalid(sizes, chunk) and sizes[chunk] >= 0 }
   }
 
+  claim cost.steps() <= 4 * (sizes.size + 1)
+
   var starts: List<Length> = [0], total: Length = 0
   for chunk, size in sizes {
+    invariant every start in starts { start <= total }
+    invariant every j in 0..starts.size {
+      every i in 0..j { starts[i] <= starts[j] }
+    }
+
     if size < 0 { fail :negative_size(chunk) }
     total = total.checked_add(size) else fail :too_long
     starts.push(total)
@@ -68,6 +75,9 @@ pub fn Chunks.plan(self, selection: Selection) -> List<Piece> fails OutOfRange {
       and fills(result, selection.count)
       and follows_chunks(result, selection.step)
   }
+
+  // The work depends on the number of pieces, and not on how many chunks or items there are.
+  claim cost.steps() <= if succeeds { 80 * result.size } else { 0 }
 
   selection.check_fits(@length())
   var pieces = List<Piece>(), offset: Length = 0
@@ -96,6 +106,9 @@ fn Chunks.piece_from(self, selection: Selection, offset: Length) -> Piece {
   claim if offset + result.within.count < selection.count {
     @is_past(result.chunk, selection, offset + result.within.count)
   }
+
+  // A binary search of the longest list fits in this, and a scan doesn't.
+  claim cost.steps() <= 64
 
   position = selection.at(offset)
   chunk = @starts.partition_point(start => start <= position) - 1

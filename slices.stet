@@ -9,6 +9,8 @@ must not panic
 
 part selection, intersection, chunks, lists
 
+import cost
+
 // A number of items. They needn't be in memory, so this goes further than a Size does.
 pub type Length = Int where it >= 0
 
