@@ -60,6 +60,7 @@ pub fn Chunks.new(sizes: [Int]) -> Chunks fails InvalidChunks {
 // The number of items in all the chunks, which is the length to resolve a slice against.
 pub fn Chunks.length(self) -> Length {
   claim result == @start(@count())
+  claim cost.steps() == 0
 
   @starts[@starts.size - 1]
 }

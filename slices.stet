@@ -31,6 +31,9 @@ pub fn Slice.resolve(self, length: Length) -> Selection {
   // It never selects a position that doesn't exist.
   claim result.fits(length)
 
+  // It's only arithmetic, with no loop.
+  claim cost.steps() == 0
+
   (start, stop) = @bounds(length)
   count = if @step > 0 {
     if start < stop { (stop - start - 1) / @step + 1 } else { 0 }
