@@ -1,0 +1,44 @@
+#!/bin/sh
+# Uses the package as another project would: adds it, runs README.md's examples, and releases a
+# program that makes each generic call. Only that release checks those calls for a user's types.
+set -eu
+
+package=$PWD
+project=$(mktemp -d)
+trap 'rm -rf "$project"' EXIT
+cd "$project"
+stet new . tool empty
+stet add "$package" local/slices
+
+awk '/^```/ { inside = /^```stet/; next } inside' "$package/README.md" > src/readme.tests
+grep -q '^test ' src/readme.tests
+
+cat > src/main.stet <<'END'
+import local/slices { Slice }
+
+fn edited<T: Copy>(take items: List<T>) -> List<T> {
+  var list = items
+  last = Slice { start: -1 }.read(list)
+  Slice { stop: 2 }.assign(edit list, last) catch _ { return [] }
+  alternate = Slice { step: -2 }.resolve(list.size)
+  values = alternate.reversed().read(list) catch _ { return [] }
+  alternate.assign(edit list, values) catch _ { return [] }
+  Slice { start: 1, stop: 2 }.delete(edit list)
+  Slice { stop: 1 }.resolve(list.size).delete(edit list) catch _ { return [] }
+  list
+}
+
+fn main() {
+  Console.print("{edited<Int>([1, 2, 3, 4, 5, 6, 7, 8])}")
+  Console.print("{edited<F64>([1.5, 2.5, 3.5, 4.5, 5.5, 6.5, 7.5, 8.5])}")
+  Console.print(edited<Text>(["a", "b", "c", "d", "e", "f", "g", "h"]).join(" "))
+}
+END
+
+stet release
+out/main > printed
+diff - printed <<'END'
+[6, 5, 4, 7, 8]
+[6.5, 5.5, 4.5, 7.5, 8.5]
+f e d g h
+END
