@@ -11,11 +11,11 @@
 3. An intersection selects exactly the positions that both parts select.
 4. A chunk plan names only chunks that hold a selected item, each once, and its pieces put the items back in the order that was asked for.
 5. Assigning or deleting through a slice touches no other item, and an edit that's refused changes nothing.
-6. No start, stop, step or length is so large that the arithmetic overflows, or has to walk through the positions.
+6. No start, stop, step or length is so large that the arithmetic overflows, or has to walk through the positions. Only a call that returns or edits something for each position visits them, and a plan doesn't scan the chunks.
 
 ## Other rules
 - A Selection of one position or none has a step of 1, and an empty one has a `first` of 0, whatever slice it came from.
 - A Selection doesn't remember the length that it was resolved against. It means the same positions in a longer list, and two from different lengths can be intersected.
 - Assigning through a Slice whose step is 1, and which selects nothing, inserts the values at its start.
 - If a Selection doesn't fit and is also given the wrong number of values, `assign` reports `OutOfRange`.
-- If several chunk sizes are wrong, `Chunks` reports the first: a negative size with its chunk's number, counted from 0, or `too_long` if the total has overflowed before that.
+- `negative_size` holds the chunk's number, counted from 0. If the total has overflowed before that chunk, `too_long` is reported instead.

@@ -91,7 +91,8 @@ fn Selection.check_fits(self, length: Length) fails OutOfRange {
   }
 }
 
-// Lists the positions in order.
+// Lists the positions in order. That takes memory for each one, so if the length came from outside,
+// check `count` first or use `get`.
 pub fn Selection.positions(self) -> List<Int> {
   claim result.size == @count and every i in 0..@count { result[i] == @position(i) }
 
