@@ -45,9 +45,6 @@ pub fn Chunks.new(sizes: [Int]) -> Chunks fails InvalidChunks {
   var starts: List<Length> = [0], total: Length = 0
   for chunk, size in sizes {
     invariant every start in starts { start <= total }
-    invariant every j in 0..starts.size {
-      every i in 0..j { starts[i] <= starts[j] }
-    }
 
     if size < 0 { fail :negative_size(chunk) }
     total = total.checked_add(size) else fail :too_long

@@ -54,6 +54,8 @@ fn reduce(factor: Positive, modulus: Positive) -> Reduced {
 
     // The remainders shrink at least as fast as the Fibonacci numbers do, counting down.
     invariant rest < fibonacci(budget) or rest < divisor < fibonacci(budget + 1)
+
+    // Each pass spends one of the budget, so there are at most 93.
     invariant budget >= 0 and cost.steps() + budget <= 93
     decreases rest
 
