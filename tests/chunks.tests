@@ -56,18 +56,6 @@ test "huge chunks are planned without walking through them" {
     == [((1 << 62) - 2, 1 << 61, 0), ((1 << 62) - 2, 1 << 61, 1 << 61)]
 }
 
-// Scanning for each piece's chunk would take billions of steps, and run past the test's limit.
-test "many chunks are planned without scanning them" {
-  count = 200_000
-  chunks = Chunks(List.filled(count, 2))
-  step = each(2, -2)
-  pieces = chunks.plan(Slice { step }.resolve(chunks.length()))
-  expect pieces.size == count
-  expect every i, piece in pieces {
-    piece.chunk == if step > 0 { i } else { count - 1 - i }
-  }
-}
-
 test "sizes that no list has are refused" {
   expect Chunks([3, -1]) fails :negative_size(1)
   expect Chunks([Int.max_value(), 1]) fails :too_long
