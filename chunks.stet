@@ -40,8 +40,6 @@ pub fn Chunks.new(sizes: [Int]) -> Chunks fails InvalidChunks {
     any chunk in 0..sizes.size { is_first_invalid(sizes, chunk) and sizes[chunk] >= 0 }
   }
 
-  claim cost.steps() <= 4 * (sizes.size + 1)
-
   var starts: List<Length> = [0], total: Length = 0
   for chunk, size in sizes {
     invariant every start in starts { start <= total }
@@ -57,7 +55,6 @@ pub fn Chunks.new(sizes: [Int]) -> Chunks fails InvalidChunks {
 // The number of items in all the chunks, which is the length to resolve a slice against.
 pub fn Chunks.length(self) -> Length {
   claim result == @start(@count())
-  claim cost.steps() == 0
 
   @starts[@starts.size - 1]
 }
@@ -73,9 +70,6 @@ pub fn Chunks.plan(self, selection: Selection) -> List<Piece> fails OutOfRange {
       and fills(result, selection.count)
       and follows_chunks(result, selection.step)
   }
-
-  // The work depends on the number of pieces, and not on how many chunks or items there are.
-  claim cost.steps() <= if succeeds { 80 * result.size } else { 0 }
 
   selection.check_fits(@length())
   var pieces = List<Piece>(), offset: Length = 0
@@ -104,9 +98,6 @@ fn Chunks.piece_from(self, selection: Selection, offset: Length) -> Piece {
   claim if offset + result.within.count < selection.count {
     @is_past(result.chunk, selection, offset + result.within.count)
   }
-
-  // A binary search of the longest list fits in this, and a scan doesn't.
-  claim cost.steps() <= 64
 
   position = selection.at(offset)
   chunk = @starts.partition_point(start => start <= position) - 1

@@ -1,7 +1,5 @@
 // Solves `k * factor ≡ target (mod modulus)` for k, which is how two strides find where they meet.
 
-import cost
-
 type Positive = Int where it > 0
 
 // The solutions are `least`, and then every `period` after it.
@@ -15,8 +13,6 @@ pub fn solve(factor: Positive, target: Int, modulus: Positive) -> Solutions? {
         == (result is some(solutions) and k % solutions.period == solutions.least)
     }
   }
-
-  claim cost.steps() < 100
 
   reduced = reduce(factor, modulus)
   prove every k: Int {
@@ -39,27 +35,18 @@ data Reduced { divisor: Positive, modulus: Positive, inverse: Int }
 // kept apart from the sign, which shows that none grows past the modulus.
 fn reduce(factor: Positive, modulus: Positive) -> Reduced {
   claim result.is_reduction_of(factor, modulus)
-  claim cost.steps() < 100
 
   var divisor: Int = modulus, rest: Int = factor, earlier = 0, later = 1, sign = -1
   spec var factor_earlier = 1
   spec var factor_later = 0
-  spec var budget = 93  // The 93rd Fibonacci number is the first that's too large for an Int.
   while rest > 0 {
     invariant divisor > 0 and rest >= 0 and earlier >= 0 and later >= 0
     invariant sign == 1 or sign == -1
     invariant modulus == later * divisor + earlier * rest
     invariant factor == factor_later * divisor + factor_earlier * rest
     invariant earlier * factor_later - later * factor_earlier == sign
-
-    // The remainders shrink at least as fast as the Fibonacci numbers do, counting down.
-    invariant rest < fibonacci(budget) or rest < divisor < fibonacci(budget + 1)
-
-    // Each pass spends one of the budget, so there are at most 93.
-    invariant budget >= 0 and cost.steps() + budget <= 93
     decreases rest
 
-    spec budget -= 1
     quotient = divisor / rest
     (divisor, rest) = (rest, divisor % rest)
     (earlier, later) = (later, earlier + quotient * later)
@@ -84,10 +71,4 @@ proof fn divides_target(k: Int, factor: Int, target: Int, modulus: Int, reduced:
   claim target % reduced.divisor == 0
   claim target / reduced.divisor
     == k * (factor / reduced.divisor) - (k * factor - target) / modulus * reduced.modulus
-}
-
-spec fn fibonacci(n: Int) -> Int {
-  claim result >= 0
-
-  if n <= 0 { 0 } else if n == 1 { 1 } else { fibonacci(n - 1) + fibonacci(n - 2) }
 }

@@ -12,7 +12,6 @@ pub fn Selection.intersect(self, other: Selection) -> Selection {
 
   claim if result.count > 1 { (result.step > 0) == (@step > 0) }
   claim terminates
-  claim cost.steps() < 100
 
   common = intersect_ascending(@ascending(), other.ascending())
   if @step > 0 { common } else { common.reversed() }

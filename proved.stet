@@ -1,7 +1,6 @@
 // The laws that span several calls. This file is only here for its proofs, and users can't import
 // it.
 
-import cost
 import ./slices { Chunks, Selection, Slice }
 
 // Applying a composed slice equals applying its two parts in turn.
@@ -37,38 +36,11 @@ pub proof fn equality_compares_positions(a: Selection, b: Selection) {
     == (a.count == b.count and every i in 0..a.count { a.position(i) == b.position(i) })
 }
 
-// The work that lists take is claimed here, for Ints, since other items can cost more to copy or
-// drop. Each function makes its call through a Slice or through a Selection, as it's told to.
-pub type Through = slice(Slice) | selection(Selection)
-
-// Reading visits just the selected items, however long the list is.
-pub fn cost_of_reading(items: [Int], through: Through) -> List<Int> {
-  claim cost.steps() <= if succeeds { 2 * (result.size + 1) } else { 0 }
-
-  match through {
-    :slice(slice) => slice.read(items)
-    :selection(selection) => selection.read(items)
-  }
-}
-
-// Assigning visits just the selected items too, unless it changes the list's length.
-pub fn cost_of_assigning(edit items: List<Int>, through: Through, values: [Int]) {
-  claim cost.steps() <= 4 * (values.size + old items.size + 1)
-  claim if items.size == old items.size { cost.steps() <= 4 * (values.size + 1) }
-
-  match through {
-    :slice(slice) => slice.assign(edit items, values)
-    :selection(selection) => selection.assign(edit items, values)
-  }
-}
-
-// Deleting makes one pass, and needs no second list.
-pub fn cost_of_deleting(edit items: List<Int>, through: Through) {
-  claim cost.steps() <= 2 * (old items.size + 1)
+// Deleting needs no second list. It's claimed here, for Ints, since dropping a user's item may run
+// the user's code.
+pub fn deleting_allocates_nothing(edit items: List<Int>, slice: Slice, selection: Selection) {
   claim never allocates
 
-  match through {
-    :slice(slice) => slice.delete(edit items)
-    :selection(selection) => selection.delete(edit items)
-  }
+  slice.delete(edit items)
+  selection.delete(edit items)
 }

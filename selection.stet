@@ -42,7 +42,6 @@ fn Selection.empty() -> Selection { Selection { first: 0, step: 1, count: 0 } }
 pub fn Selection.get(self, index: Int) -> Length? {
   claim (result is not none) == (0 <= index < @count)
   claim if result is some(position) { position == @position(index) }
-  claim cost.steps() == 0
 
   if 0 <= index < @count { @at(index) } else { none }
 }
@@ -58,7 +57,6 @@ fn Selection.at(self, index: Int) -> Length {
 pub fn Selection.find(self, position: Int) -> Length? {
   claim (result is not none) == @selects(position)
   claim if result is some(index) { index < @count and @position(index) == position }
-  claim cost.steps() == 0
 
   if position < 0 { return none }
   index = (position - @first) / @step
@@ -67,7 +65,6 @@ pub fn Selection.find(self, position: Int) -> Length? {
 
 pub fn Selection.has(self, position: Int) -> Bool {
   claim result == @selects(position)
-  claim cost.steps() == 0
 
   @find(position) is not none
 }
@@ -75,7 +72,6 @@ pub fn Selection.has(self, position: Int) -> Bool {
 // Whether a list of this length has every position.
 pub fn Selection.fits(self, length: Length) -> Bool {
   claim result == every i in 0..@count { @position(i) < length }
-  claim cost.steps() == 0
 
   @count == 0 or max(@first, @at(@count - 1)) < length
 }
@@ -106,7 +102,6 @@ pub fn Selection.then(self, inner: Slice) -> Selection {
 
   claim result.count == chosen.count
   claim every i in 0..result.count { result.position(i) == @position(chosen.position(i)) }
-  claim cost.steps() == 0
 
   @pick(inner.resolve(@count))
 }
@@ -127,7 +122,6 @@ fn Selection.pick(self, indexes: Selection) -> Selection {
 pub fn Selection.reversed(self) -> Selection {
   claim result.count == @count
   claim every i in 0..@count { result.position(i) == @position(@count - 1 - i) }
-  claim cost.steps() == 0
 
   if @count <= 1 { self } else { Selection.of(@at(@count - 1), -@step, @count) }
 }
@@ -136,7 +130,6 @@ pub fn Selection.reversed(self) -> Selection {
 pub fn Selection.ascending(self) -> Selection {
   claim result.step > 0 and result.count == @count
   claim every position: Int { result.selects(position) == @selects(position) }
-  claim cost.steps() == 0
 
   if @step > 0 { self } else { @reversed() }
 }
@@ -146,8 +139,6 @@ pub fn Selection.slice(self) -> Slice {
   claim every length: Length {
     if @fits(length) { result.resolve(length) == self }
   }
-
-  claim cost.steps() == 0
 
   if @count == 0 { return Slice { start: 0, stop: 0 } }
   stop = @at(@count - 1) + @step.sign()

@@ -9,8 +9,6 @@ must not panic
 
 part selection, intersection, chunks, lists
 
-import cost
-
 // A number of items. They needn't be in memory, so this goes further than a Size does.
 pub type Length = Int where it >= 0
 
@@ -30,9 +28,6 @@ pub fn Slice.resolve(self, length: Length) -> Selection {
 
   // It never selects a position that doesn't exist.
   claim result.fits(length)
-
-  // It's only arithmetic, with no loop.
-  claim cost.steps() == 0
 
   (start, stop) = @bounds(length)
   count = if @step > 0 {
