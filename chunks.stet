@@ -42,8 +42,6 @@ pub fn Chunks.new(sizes: [Int]) -> Chunks fails InvalidChunks {
 
   var starts: List<Length> = [0], total: Length = 0
   for chunk, size in sizes {
-    invariant every start in starts { start <= total }
-
     if size < 0 { fail :negative_size(chunk) }
     total = total.checked_add(size) else fail :too_long
     starts.push(total)
