@@ -90,7 +90,7 @@ pub fn Chunks.plan(self, selection: Selection) -> List<Piece> fails OutOfRange {
 
 // Returns the piece that starts at this index, and runs until the selection leaves its chunk.
 fn Chunks.piece_from(self, selection: Selection, offset: Length) -> Piece {
-  proved require selection.fits(@length()) and offset < selection.count
+  proved require selection.lies_within(@start(@count())) and offset < selection.count
   claim result.offset == offset and @is_part(result, selection)
   claim @start(result.chunk) <= selection.position(offset) < @start(result.chunk + 1)
   claim if offset + result.within.count < selection.count {

@@ -29,7 +29,7 @@ pub fn Selection.read<T: Copy>(self, items: [T]) -> List<T> fails OutOfRange {
 }
 
 fn Selection.gather<T: Copy>(self, items: [T]) -> List<T> {
-  proved require @fits(items.size)
+  proved require @lies_within(items.size)
   claim @reads_as(items, result)
 
   List.filled_by(@count, index => items[@at_within(index, items.size)])
@@ -83,7 +83,7 @@ pub fn Selection.assign<T: Copy>(self, edit items: [T], values: [T]) fails OutOf
 fn Selection.scatter<T: Copy>(self, edit items: [T], values: [T]) fails WrongCount {
   from values
 
-  proved require @fits(items.size)
+  proved require @lies_within(items.size)
   claim succeeds == (values.size == @count)
   claim if succeeds { @assigns_as(old items, values, items) } else { identical(items, old items) }
 
@@ -95,7 +95,7 @@ fn Selection.scatter<T: Copy>(self, edit items: [T], values: [T]) fails WrongCou
 // refuses a guard there whose proof needs the claims. So the guard is here, in code that isn't
 // generic, and the index needs none. test/importer.sh checks that this is enough.
 fn Selection.at_within(self, index: Int, length: Length) -> Length {
-  proved require 0 <= index < @count and @fits(length)
+  proved require 0 <= index < @count and @lies_within(length)
   claim result < length
   claim result == @position(index)
 
@@ -124,7 +124,7 @@ pub fn Selection.delete<T>(self, edit items: List<T>) fails OutOfRange {
 // Makes one pass from the lowest selected position. Swapping carries the removed items to the end,
 // so nothing is copied or allocated.
 fn Selection.remove_from<T>(self, edit items: List<T>) {
-  proved require @fits(items.size)
+  proved require @lies_within(items.size)
   claim identical(items, @unselected(old items))
 
   if @count == 0 { return }

@@ -71,7 +71,7 @@ pub fn Selection.has(self, position: Int) -> Bool {
 
 // Whether a list of this length has every position.
 pub fn Selection.fits(self, length: Length) -> Bool {
-  claim result == every i in 0..@count { @position(i) < length }
+  claim result == @lies_within(length)
 
   @count == 0 or max(@first, @at(@count - 1)) < length
 }
@@ -108,7 +108,7 @@ pub fn Selection.then(self, inner: Slice) -> Selection {
 
 // Returns the positions that come at these indexes.
 fn Selection.pick(self, indexes: Selection) -> Selection {
-  proved require indexes.fits(@count)
+  proved require indexes.lies_within(@count)
   claim result.count == indexes.count
   claim every i in 0..result.count { result.position(i) == @position(indexes.position(i)) }
 
@@ -153,6 +153,12 @@ pub spec fn Selection.position(self, index: Int) -> Int { @first + index * @step
 // Whether some index has this position.
 pub spec fn Selection.selects(self, position: Int) -> Bool {
   any index in 0..@count { @position(index) == position }
+}
+
+// What `fits` answers. A `proved require` has to say this instead, since one that calls `fits`
+// assumes that the call returns, and an importer then can't use it to rule out a panic or a hang.
+pub spec fn Selection.lies_within(self, length: Int) -> Bool {
+  every i in 0..@count { @position(i) < length }
 }
 
 // The failure holds this length and the highest selected position, which a list of that length
