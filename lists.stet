@@ -32,7 +32,7 @@ fn Selection.gather<T: Copy>(self, items: [T]) -> List<T> {
   proved require @lies_within(items.size)
   claim @reads_as(items, result)
 
-  List.filled_by(@count, index => items[@at_within(index, items.size)])
+  List.filled_by(@count, index => items[@at(index)])
 }
 
 // Replaces the selected items with the values, in the slice's order. If the step is 1 there may be
@@ -88,20 +88,7 @@ fn Selection.scatter<T: Copy>(self, edit items: [T], values: [T]) fails WrongCou
   claim if succeeds { @assigns_as(old items, values, items) } else { identical(items, old items) }
 
   if values.size != @count { fail WrongCount { selected: @count, given: values.size } }
-  for index, value in values { items[@at_within(index, items.size)] = value }
-}
-
-// Does what `at` does, for indexing a list. An importer's release checks generic code again, and
-// refuses a guard there whose proof needs the claims. So the guard is here, in code that isn't
-// generic, and the index needs none. test/importer.sh checks that this is enough.
-fn Selection.at_within(self, index: Int, length: Length) -> Length {
-  proved require 0 <= index < @count and @lies_within(length)
-  claim result < length
-  claim result == @position(index)
-
-  position = @at(index)
-  if position >= length { never }
-  position
+  for index, value in values { items[@at(index)] = value }
 }
 
 // Removes the selected items. The others keep their order.
