@@ -71,3 +71,26 @@ test "inserting or deleting many items doesn't shift the list for each one" {
   Slice { step: -2 }.resolve(items.size).delete(edit items)
   expect items.size == long and items.sum() == 3 * long / 4
 }
+
+test "editing the end of a list doesn't visit the items before it" {
+  var items = List.filled(long, 0)
+  for _ in 0..50_000 {
+    Slice { start: -1 }.assign(edit items, [1, 2, 3, 4])
+    Slice { start: -3, step: 2 }.delete(edit items)
+    Slice { start: -1 }.resolve(items.size).delete(edit items)
+  }
+
+  expect items.size == long and items.last() == 1 and items.sum() == 1
+}
+
+test "an edit that selects and adds nothing doesn't visit the items" {
+  var items = List.filled(long, 1)
+  nothing = Slice { stop: 0 }
+  for _ in 0..50_000 {
+    nothing.assign(edit items, [])
+    nothing.delete(edit items)
+    nothing.resolve(long).delete(edit items)
+  }
+
+  expect items.size == long and items.sum() == long
+}
