@@ -1,6 +1,7 @@
 #!/bin/sh
-# Releases a program that makes every public call, and that must neither panic nor hang. Its release
-# proves that of the package's code too, and can refuse code that passes the package's own proofs.
+# Releases a program that makes every public call. A release can refuse code that passes the
+# package's own proofs, and whether it does depends on the program's `must` lines and on whether it
+# reads input. So this tries each combination of those.
 set -eu
 
 package=$PWD
@@ -10,11 +11,9 @@ cd "$project"
 stet new . tool empty
 stet add "$package" local/slices
 
-cat > src/main.stet <<'END'
-must not panic
-must terminate
-
-import local/slices { Chunks, Selection, Slice }
+cat > program <<'END'
+import ./input
+import local/slices { Chunks, Length, Selection, Slice, Step }
 
 fn combine(selection: Selection, slice: Slice, number: Int) {
   Console.print("{selection.get(number) else -1} {selection.find(number) else -1}")
@@ -36,13 +35,26 @@ fn edited<T: Copy>(take items: List<T>, slice: Slice, selection: Selection) -> L
   items
 }
 
+fn print_failures(selection: Selection) {
+  var items: List<Int> = [1, 2, 3, 4]
+  _ = selection.read(items[..1]) catch failure { Console.print("{failure}") }
+  selection.assign(edit items, []) catch failure { Console.print("{failure}") }
+  _ = Chunks.new([-1]) catch failure { Console.print("{failure}") }
+}
+
 fn main() {
-  thirds = Slice { step: -3 }
-  selection = Slice { start: 1, stop: 4, step: 2 }.resolve(5)
+  bytes = input.bytes()
+  length = Length.of(bytes.size) else return
+  step = Step.of(2 - length) else return
+  thirds = Slice { step }
+  selection = Slice { start: 1, stop: 4, step: 2 }.resolve(length)
   combine(selection, thirds, 1)
   split([1, 2, 1], thirds)
   Console.print("{edited<Int>([1, 2, 3, 4, 5], thirds, selection)}")
   Console.print(edited<Text>(["a", "b", "c", "d", "e"], thirds, selection).join(" "))
+  Console.print(edited<u8>(bytes, thirds, selection).utf8_lossy())
+  Console.print("{selection == selection.reversed()}")
+  print_failures(selection)
 }
 END
 
@@ -51,12 +63,10 @@ calls=$(cd "$package" && grep -lx -e 'pub module' -e 'part of slices' *.stet |
   while read -r file; do sed -n 's/^pub fn \([A-Za-z0-9_.]*\).*/\1/p' "$file"; done)
 test -n "$calls"
 for call in $calls; do
-  grep -qiF "$call(" src/main.stet || { echo "the program never calls $call"; exit 1; }
+  grep -qiF "$call(" program || { echo "the program never calls $call"; exit 1; }
 done
 
-stet release
-out/main > printed
-diff - printed <<'END'
+cat > expected <<'END'
 3 0
 true true false
 [3] [1, 3]
@@ -64,4 +74,33 @@ true true false
 [2, 0]
 [1, 3]
 a c
+ac
+false
+position 3 is selected, but the length is 1
+each position needs one value: 2 selected, 0 given
+chunk 0 has a negative size
 END
+
+cat > no_input <<'END'
+pub fn bytes() -> List<u8> { copy "abcde".bytes }
+END
+
+cat > standard_input <<'END'
+import io
+
+pub fn bytes() -> List<u8> { io.stdin().read_all() }
+END
+
+status=0
+for input in no_input standard_input; do
+  cp $input src/input.stet
+  for panics in '' 'must only panic explicitly' 'must not panic'; do
+    for ends in '' 'must terminate'; do
+      printf '%s\n' "$panics" "$ends" | cat - program > src/main.stet
+      stet release && printf abcde | out/main > printed && diff expected printed ||
+        { echo "case failed: $input [$panics] [$ends]"; status=1; }
+    done
+  done
+done
+
+exit $status
