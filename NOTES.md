@@ -16,6 +16,7 @@
 4. A chunk plan names only chunks that hold a selected item, each once, and its pieces put the items back in the order that was asked for.
 5. Assigning or deleting through a slice touches no other item, and an edit that's refused changes nothing.
 6. No start, stop, step or length is so large that the arithmetic overflows, or has to walk through the positions. Only a call that returns or edits something for each position visits them, and a plan doesn't scan the chunks.
+7. No call stops a program's release, whether or not the program reads input, and even if it says `must not panic` and `must terminate`.
 
 ## Other rules
 - A Selection of one position or none has a step of 1, and an empty one has a `first` of 0, whatever slice it came from.

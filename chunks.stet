@@ -107,7 +107,7 @@ fn Chunks.piece_from(self, selection: Selection, offset: Length) -> Piece {
 
 // Some list could be stored in chunks of these sizes.
 pub spec fn are_valid(sizes: [Int]) -> Bool {
-  sizes.all(size => size >= 0) and sizes.sum() <= Int.max_value()
+  sizes.all(size => size >= 0) and sizes.sum() <= max_length
 }
 
 // The sizes are valid up to this chunk, and aren't once it's added.

@@ -9,7 +9,7 @@ pub type Selection {
   pub readonly count: Length,
 }
   // Every position is one that some Length has.
-  claim @first < Int.max_value() and 0 <= @position(max(@count - 1, 0)) < Int.max_value()
+  claim @first < max_length and 0 <= @position(max(@count - 1, 0)) < max_length
   // There's one way to write each selection, so `==` compares positions and their order.
   claim if @count <= 1 { @step == 1 }
   claim if @count == 0 { @first == 0 }
@@ -26,8 +26,8 @@ OutOfRange is Shown {
 }
 
 fn Selection.of(first: Int, step: Int, count: Length) -> Selection {
-  proved require count == 0 or 0 <= first < Int.max_value()
-  proved require count <= 1 or (step != 0 and 0 <= first + (count - 1) * step < Int.max_value())
+  proved require count == 0 or 0 <= first < max_length
+  proved require count <= 1 or (step != 0 and 0 <= first + (count - 1) * step < max_length)
 
   Selection {
     first: if count > 0 { first } else { 0 },

@@ -12,6 +12,10 @@ part selection, intersection, chunks, lists
 // A number of items. They needn't be in memory, so this goes further than a Size does.
 pub type Length = Int where it >= 0
 
+// Claims and preconditions have to name this, and not call `Int.max_value()`. If a proof rests on
+// that call, the release of a program that reads input doesn't accept it.
+const max_length = Int.max_value()
+
 // The distance from one position to the next. A negative step runs backward.
 pub type Step = Int where it != 0
 
