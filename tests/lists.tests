@@ -47,12 +47,28 @@ test "deleting keeps the other items in order" {
   }
 }
 
+test "adjacent items are deleted forward or backward" {
+  slice = each(Slice { start: 1, stop: 4 }, Slice { start: 3, stop: 0, step: -1 })
+  var items: List<Int> = [10, 11, 12, 13, 14, 15, 16]
+  if each(true, false) { slice.delete(edit items) } else { slice.resolve(7).delete(edit items) }
+  expect items == [10, 14, 15, 16]
+}
+
+test "adjacent positions that reach past the list aren't deleted" {
+  var items: List<Int> = [10, 11, 12]
+  selection = Slice { start: 1, stop: 4 }.resolve(7)
+  expect selection.delete(edit items) fails OutOfRange { position: 3, length: 3 }
+  expect items == [10, 11, 12]
+}
+
 unique type Ticket { number: Int }
 
 test "items that can't be copied can be deleted" {
   var tickets = List.filled_by(5, number => Ticket { number })
   Slice { step: -3 }.delete(edit tickets)
   expect tickets.map(ticket => ticket.number) == [0, 2, 3]
+  Slice { stop: 2 }.delete(edit tickets)
+  expect tickets.map(ticket => ticket.number) == [3]
 }
 
 test "items may be borrowed" {
