@@ -108,14 +108,23 @@ pub fn Selection.delete<T>(self, edit items: List<T>) fails OutOfRange {
   @remove_from(edit items)
 }
 
-// Makes one pass from the lowest selected position. Swapping carries the removed items to the end,
-// so nothing is copied or allocated.
+// Adjacent items are removed in one move. Others take one pass from the lowest selected position,
+// in which swapping carries them to the end, so nothing is copied or allocated.
 fn Selection.remove_from<T>(self, edit items: List<T>) {
   proved require @lies_within(items.size)
   claim identical(items, @unselected(old items))
 
   if @count == 0 { return }
   targets = @ascending()
+  if targets.step == 1 {
+    (from, to) = (targets.first, targets.first + targets.count)
+    proof selects_by_remainder(targets)
+    prove targets.selects(to - 1)
+    proof only_range_selected(self, items, from, to)
+    items.remove_range(from, to)
+    return
+  }
+
   proof none_selected_before(self, items, targets.first)
   var removed = 0
   for at in targets.first..items.size {
@@ -158,4 +167,17 @@ proof fn none_selected_before<T: Exact>(selection: Selection, items: [T], end: I
   decreases end
 
   if end > 0 { none_selected_before(selection, items, end - 1) }
+}
+
+// If just one range is selected, what's left is the items on either side of it.
+proof fn only_range_selected<T: Exact>(selection: Selection, items: [T], from: Int, to: Int) {
+  require 0 <= from <= to <= items.size
+  require every at in 0..items.size { selection.selects(at) == (from <= at < to) }
+  claim identical(selection.unselected(items), items[..from] + items[to..])
+  decreases items.size
+
+  last = items.size - 1
+  if last >= 0 {
+    only_range_selected(selection, items[..last], min(from, last), min(to, last))
+  }
 }
