@@ -8,6 +8,10 @@
 5. Assigning or deleting through a slice touches no other item, and an edit that's refused changes nothing.
 6. No start, stop, step or length is so large that the arithmetic overflows, or has to walk through the positions. Only a call that returns or edits something for each position visits them, and a plan doesn't scan the chunks.
 7. No call stops a program's release, whether or not the program reads input, and even if it says `must not panic` and `must terminate`.
+8. After any edit across chunks, by its plan or in memory, the chunks joined together equal what the same edit makes of the plain list, and the new layout has their true sizes.
+9. An edit's plan names each chunk that holds a selected item or gains an item, once, in the selection's order, and no other. The edit changes only those chunks, and one that's refused changes none.
+10. Chunks keep their numbers. None is removed, split or merged, and an item that stays never changes chunk.
+11. Only working out new sizes takes a pass over the chunks, so a read doesn't, and nor does an assignment that changes no size. No edit copies or visits the items of a chunk that its plan doesn't name.
 
 ## Other rules
 - A Selection of one position or none has a step of 1, and an empty one has a `first` of 0, whatever slice it came from.
@@ -15,3 +19,6 @@
 - Assigning through a Slice whose step is 1, and which selects nothing, inserts the values at its start.
 - If a Selection doesn't fit and is also given the wrong number of values, `assign` reports `OutOfRange`.
 - `negative_size` holds the chunk's number, counted from 0. If the total has overflowed before that chunk, `too_long` is reported instead.
+- Across chunks, values take the selected positions one for one, and positions left over are deleted. Values left over, and those of an insertion, join the chunk that holds the item just before them, or else the front of chunk 0, which is created if there are no chunks.
+- An edit across chunks that selects nothing and has no values has an empty plan, and creates no chunk.
+- An edit across chunks fails as it would on a plain list, with numbers about the whole list. It's also refused if the length afterward wouldn't fit in an Int. A negative number of values is the caller's bug.
