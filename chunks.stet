@@ -57,6 +57,29 @@ pub fn Chunks.length(self) -> Length {
   @starts[@starts.size - 1]
 }
 
+// The number of chunks, including the empty ones.
+pub fn Chunks.chunk_count(self) -> Size {
+  claim result == @count()
+
+  @starts.size - 1
+}
+
+// Returns the number of items in a chunk, or none if there's no such chunk.
+pub fn Chunks.size_of(self, chunk: Int) -> Length? {
+  claim (result is not none) == (0 <= chunk < @count())
+  claim if result is some(size) { size == @start(chunk + 1) - @start(chunk) }
+
+  if 0 <= chunk < @chunk_count() { @starts[chunk + 1] - @starts[chunk] } else { none }
+}
+
+// Lists each chunk's size, which is what `Chunks.new` takes.
+pub fn Chunks.sizes(self) -> List<Int> {
+  claim result.size == @count()
+  claim every chunk, size in result { size == @start(chunk + 1) - @start(chunk) }
+
+  List.filled_by(@chunk_count(), chunk => @starts[chunk + 1] - @starts[chunk])
+}
+
 // Returns a piece for each chunk that holds a selected item, in the selection's order. It searches
 // for each of those chunks, so it visits neither the others nor the items.
 pub fn Chunks.plan(self, selection: Selection) -> List<Piece> fails OutOfRange {

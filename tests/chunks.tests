@@ -49,6 +49,15 @@ test "any chunks are planned as the plain version does it" (sizes: [SmallSize], 
   expect planned(widened, slice.slice()) == plain_plan(widened, slice.slice())
 }
 
+test "a layout tells how many chunks it has, and each one's size" (sizes: [SmallSize]) {
+  layout = Chunks(sizes.map(size => Int(size)))
+  expect layout.chunk_count() == sizes.size and layout.sizes() == sizes.map(size => Int(size))
+  for chunk, size in sizes { expect layout.size_of(chunk) == Int(size) }
+  for chunk in [Int.min_value(), -1, sizes.size, Int.max_value()] {
+    expect layout.size_of(chunk) is none
+  }
+}
+
 test "huge chunks are planned without walking through them" {
   chunks = Chunks([1 << 62, (1 << 62) - 1])
   pieces = chunks.plan(Slice { step: -2 }.resolve(chunks.length()))
