@@ -93,6 +93,14 @@ pub fn Chunks.plan(self, selection: Selection) -> List<Piece> fails OutOfRange {
   }
 
   selection.check_fits(@length())
+  @split(selection)
+}
+
+fn Chunks.split(self, selection: Selection) -> List<Piece> {
+  proved require selection.lies_within(@start(@count()))
+  claim every piece in result { @is_part(piece, selection) }
+  claim fills(result, selection.count) and follows_chunks(result, selection.step)
+
   var pieces = List<Piece>(), offset: Length = 0
   while offset < selection.count {
     // The pieces so far are a plan for the first `offset` items, and the rest lie in other chunks.
@@ -121,11 +129,19 @@ fn Chunks.piece_from(self, selection: Selection, offset: Length) -> Piece {
   }
 
   position = selection.at(offset)
-  chunk = @starts.partition_point(start => start <= position) - 1
+  chunk = @holder_of(position)
   first = position - @starts[chunk]
   room = if selection.step > 0 { @starts[chunk + 1] - 1 - position } else { first }
   count = min(room / selection.step.abs() + 1, selection.count - offset)
   Piece { chunk, within: Selection.of(first, selection.step, count), offset }
+}
+
+// Returns the chunk that holds the item at this position.
+fn Chunks.holder_of(self, position: Length) -> Size {
+  proved require position < @start(@count())
+  claim result < @count() and @start(result) <= position < @start(result + 1)
+
+  @starts.partition_point(start => start <= position) - 1
 }
 
 // Some list could be stored in chunks of these sizes.

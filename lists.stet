@@ -60,7 +60,9 @@ pub fn Slice.assign<T: Copy>(self, edit items: List<T>, values: [T]) fails Wrong
     (from, to) = @bounds(items.size)
     items.replace_range(from, max(from, to), copy values)
   } else {
-    @resolve(items.size).scatter(edit items, values)
+    targets = @resolve(items.size)
+    targets.check_count(values.size)
+    targets.scatter(edit items, values)
   }
 }
 
@@ -77,17 +79,22 @@ pub fn Selection.assign<T: Copy>(self, edit items: [T], values: [T]) fails OutOf
   claim if fails WrongCount { selected, given } { selected == @count and given == values.size }
 
   @check_fits(items.size)
+  @check_count(values.size)
   @scatter(edit items, values)
 }
 
-fn Selection.scatter<T: Copy>(self, edit items: [T], values: [T]) fails WrongCount {
+fn Selection.check_count(self, value_count: Length) fails WrongCount {
+  claim succeeds == (value_count == @count)
+
+  if value_count != @count { fail WrongCount { selected: @count, given: value_count } }
+}
+
+fn Selection.scatter<T: Copy>(self, edit items: [T], values: [T]) {
   from values
 
-  proved require @lies_within(items.size)
-  claim succeeds == (values.size == @count)
-  claim if succeeds { @assigns_as(old items, values, items) } else { identical(items, old items) }
+  proved require @lies_within(items.size) and values.size == @count
+  claim @assigns_as(old items, values, items)
 
-  if values.size != @count { fail WrongCount { selected: @count, given: values.size } }
   for index, value in values { items[@at(index)] = value }
 }
 
