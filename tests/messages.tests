@@ -1,4 +1,4 @@
-import slices { InvalidChunks, OutOfRange, WrongCount }
+import slices { InvalidChunks, OutOfRange, TooLong, WrongCount }
 
 test "a failure says what was wrong" {
   expect "{OutOfRange { position: 7, length: 5 }}" == "position 7 is selected, but the length is 5"
@@ -6,4 +6,6 @@ test "a failure says what was wrong" {
     == "each position needs one value: 3 selected, 1 given"
   expect "{InvalidChunks.negative_size(2)}" == "chunk 2 has a negative size"
   expect "{InvalidChunks.too_long}" == "the chunks' total size doesn't fit in an Int"
+  expect "{TooLong { kept: 9, given: 4 }}"
+    == "the length after the edit doesn't fit in an Int: 9 kept, 4 given"
 }
