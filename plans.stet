@@ -16,6 +16,8 @@ pub type Part {
   pub readonly takes: Selection,
   pub readonly old_size: Length,
   pub readonly new_size: Length,
+  // How many values the whole edit has.
+  value_count: Length,
 }
 
 // An assignment would leave more items than an Int can count: `kept` old ones and `given` new ones.
@@ -86,6 +88,7 @@ fn Chunks.replacement(self, piece: Piece, selected: Length, value_count: Length)
     takes: Selection.of(from, 1, to - from),
     old_size,
     new_size: old_size - piece.within.count + (to - from),
+    value_count,
   }
 }
 
@@ -100,5 +103,6 @@ fn Chunks.insertion(self, place: Length, value_count: Length) -> Part {
     takes: Selection.of(0, 1, value_count),
     old_size,
     new_size: old_size + value_count,
+    value_count,
   }
 }

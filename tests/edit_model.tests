@@ -15,6 +15,8 @@ pub fn labeled(sizes: [Int]) -> List<List<Label>> {
   })
 }
 
+pub fn labeled_values(count: Int) -> List<Label> { List.filled_by(count, i => Label.value(i)) }
+
 // Returns an item's chunk, and its position there.
 pub fn locate(chunks: [List<Label>], label: Label) -> (Int, Int)? {
   for chunk, items in chunks {

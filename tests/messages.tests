@@ -1,4 +1,4 @@
-import slices { InvalidChunks, OutOfRange, TooLong, WrongCount }
+import slices { InvalidChunks, NotAsPlanned, OutOfRange, TooLong, WrongCount }
 
 test "a failure says what was wrong" {
   expect "{OutOfRange { position: 7, length: 5 }}" == "position 7 is selected, but the length is 5"
@@ -8,4 +8,6 @@ test "a failure says what was wrong" {
   expect "{InvalidChunks.too_long}" == "the chunks' total size doesn't fit in an Int"
   expect "{TooLong { kept: 9, given: 4 }}"
     == "the length after the edit doesn't fit in an Int: 9 kept, 4 given"
+  expect "{NotAsPlanned.chunk(3)}" == "chunk 3 isn't the size that the plan was made for"
+  expect "{NotAsPlanned.value_count(2)}" == "the number of values isn't the 2 that was planned"
 }
