@@ -1,16 +1,17 @@
-// Carries out an edit's plan, one chunk at a time.
+// Carries out an edit's plan, on one chunk at a time and on the layout.
 
 part of slices
 
 // A plan was used on something that it wasn't made for. `chunk` holds the number of a chunk whose
-// size is wrong, and `value_count` holds how many values the plan needs.
-pub type NotAsPlanned = chunk(Int) | value_count(Int)
+// size is wrong, and `value_count` and `length` hold the numbers that the plan was made for.
+pub type NotAsPlanned = chunk(Int) | value_count(Int) | length(Int)
 
 NotAsPlanned is Shown {
   fn text(self) -> LogLine {
     match self {
       :chunk(chunk) => "chunk {chunk} isn't the size that the plan was made for"
       :value_count(count) => "the number of values isn't the {count} that was planned"
+      :length(length) => "the layout's length isn't the {length} that the plan was made for"
     }
   }
 }
@@ -52,4 +53,35 @@ fn Part.write<T: Copy>(self, edit items: List<T>, values: [T]) {
   } else {
     items.replace_range(@place, @place + @within.count, copy run)
   }
+}
+
+// Gives each chunk that the plan names its new size, so that the layout is ready for the next plan.
+pub fn Chunks.update(edit self, plan: EditPlan) fails NotAsPlanned {
+  if @length() != plan.old_length { fail :length(plan.old_length) }
+  for part in plan.parts {
+    is_created = part.chunk == 0 and part.old_size == 0 and @chunk_count() == 0
+    if @size_of(part.chunk) != part.old_size and not is_created { fail :chunk(part.chunk) }
+  }
+
+  @resize(plan)
+}
+
+// Takes one pass, from the lowest chunk that's named, or none if no size changes.
+fn Chunks.resize(edit self, plan: EditPlan) {
+  if plan.parts.all(part => part.new_size == part.old_size) { return }
+  if @starts.size == 1 { @starts.push(0) }
+  var shift = 0, done = 0
+  for chunk in plan.ascending(0).chunk..@starts.size - 1 {
+    if done < plan.parts.size and plan.ascending(done).chunk == chunk {
+      shift += plan.ascending(done).new_size - plan.ascending(done).old_size
+      done += 1
+    }
+
+    @starts[chunk + 1] += shift
+  }
+}
+
+// Returns the part that comes at this index when the lowest chunk is first.
+fn EditPlan.ascending(self, index: Int) -> Part {
+  @parts[if @step > 0 { index } else { @parts.size - 1 - index }]
 }

@@ -3,7 +3,7 @@
 part of slices
 
 // What an assignment or a deletion does to each chunk that it changes, in the selection's order.
-pub type EditPlan { pub readonly parts: List<Part> }
+pub type EditPlan { pub readonly parts: List<Part>, step: Step, old_length: Length }
 
 // What an edit does to one chunk. Positions count from the start of that chunk.
 pub type Part {
@@ -72,7 +72,7 @@ fn Chunks.plan_edit(self, selection: Selection, place: Int, value_count: Length)
     @split(selection).map(piece => @replacement(piece, selection.count, value_count))
   }
 
-  EditPlan { parts }
+  EditPlan { parts, step: selection.step, old_length: @length() }
 }
 
 // Each position takes a value until they run out, and the last piece takes any that are left over.

@@ -1,4 +1,4 @@
-import slices { Chunks, EditPlan, Slice }
+import slices { Chunks, EditPlan, Slice, TooLong }
 import ./edit_model { Label, edited, labeled, labeled_values, small_layouts, value_counts }
 import ./model { slices_within }
 
@@ -59,6 +59,58 @@ test "a part refuses another number of values, and leaves its chunk alone" {
   expect part.assign(edit items, List.filled(each(0, 1, 3), 7)) fails :value_count(2)
   expect part.delete(edit items) fails :value_count(2)
   expect items == [10, 11]
+}
+
+fn sizes_after(sizes: [Int], plan: EditPlan) -> List<Int> {
+  var layout = Chunks(sizes)
+  layout.update(plan)
+  layout.sizes()
+}
+
+test "after every small edit, the layout has the plain version's sizes" {
+  for sizes in small_layouts {
+    layout = Chunks(sizes)
+    for slice in slices_within(4) {
+      expect sizes_after(sizes, slice.plan_delete(layout))
+        == edited(sizes, slice, 0).map(chunk => Int(chunk.size))
+      for count in value_counts(slice, layout.length()) {
+        expect sizes_after(sizes, slice.plan_assign(layout, count))
+          == edited(sizes, slice, count).map(chunk => Int(chunk.size))
+      }
+    }
+  }
+}
+
+test "huge chunks are edited from their sizes alone" {
+  quintillion = 1_000_000_000_000_000_000
+  sizes: List<Int> = [4 * quintillion, 0, 5 * quintillion]
+  layout = Chunks(sizes)
+  expect sizes_after(sizes, Slice { step: 3 }.plan_delete(layout))
+    == [2_666_666_666_666_666_666, 0, 3_333_333_333_333_333_334]
+  expect Slice { start: 0, stop: 0 }.plan_assign(layout, quintillion) fails TooLong(_)
+  expect sizes_after(sizes, Slice {}.plan_assign(layout, quintillion)) == [quintillion, 0, 0]
+}
+
+test "a layout can grow until it fills an Int" {
+  most = Int.max_value()
+  sizes: List<Int> = [1, 1, most - 4]
+  expect sizes_after(sizes, Slice { stop: 2 }.plan_assign(Chunks(sizes), 4)) == [1, 3, most - 4]
+}
+
+test "a layout refuses a plan that it has already taken" {
+  var layout = Chunks([4, 4])
+  plan = Slice { stop: 1 }.plan_delete(layout)
+  layout.update(plan)
+  expect layout.update(plan) fails :length(8)
+  expect layout.sizes() == [3, 4]
+}
+
+test "a layout refuses a plan for chunks that it doesn't have" {
+  plan = Slice { step: 4 }.plan_delete(Chunks([2, 2, 2]))
+  sizes: List<Int> = if each(true, false) { [2, 3, 1] } else { [2, 4] }
+  var layout = Chunks(sizes)
+  expect layout.update(plan) fails :chunk(2)
+  expect layout.sizes() == sizes
 }
 
 unique type Ticket { number: Int }

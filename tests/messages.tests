@@ -10,4 +10,5 @@ test "a failure says what was wrong" {
     == "the length after the edit doesn't fit in an Int: 9 kept, 4 given"
   expect "{NotAsPlanned.chunk(3)}" == "chunk 3 isn't the size that the plan was made for"
   expect "{NotAsPlanned.value_count(2)}" == "the number of values isn't the 2 that was planned"
+  expect "{NotAsPlanned.length(8)}" == "the layout's length isn't the 8 that the plan was made for"
 }
