@@ -1,0 +1,154 @@
+import slices { ChunkedList, Chunks, OutOfRange, Slice, WrongCount }
+import ./edit_model { edited, labeled, labeled_values, small_layouts, value_counts }
+import ./model { SmallSlice, slices_within }
+
+fn five_chunks() -> List<List<Int>> { [[10, 11, 12], [], [13], [14, 15], [16, 17]] }
+
+fn expect_true_layout<T>(list: ChunkedList<T>) {
+  expect list.layout.sizes() == list.chunks.map(chunk => Int(chunk.size))
+  expect list.length() == list.chunks.sum(chunk => chunk.size)
+}
+
+// Makes an edit in memory and by its plan, and returns the chunks that both give. With no list of
+// values, it's a deletion.
+fn both_ways(chunks: [List<Int>], slice: Slice, values: List<Int>?) -> List<List<Int>> {
+  var list = ChunkedList(copy chunks), stored = copy chunks
+  var layout = Chunks(chunks.map(chunk => chunk.size))
+  if values is some(all) {
+    slice.assign_chunked(edit list, all)
+    plan = slice.plan_assign(layout, all.size)
+    for part in plan.parts {
+      if part.chunk == stored.size { stored.push([]) }
+      part.assign(edit stored[part.chunk], all)
+    }
+
+    layout.update(plan)
+  } else {
+    slice.delete_chunked(edit list)
+    plan = slice.plan_delete(layout)
+    for part in plan.parts { part.delete(edit stored[part.chunk]) }
+    layout.update(plan)
+  }
+
+  expect_true_layout(list)
+  expect list.chunks == stored and list.layout.sizes() == layout.sizes()
+  stored
+}
+
+fn of_five(slice: Slice, values: List<Int>?) -> List<List<Int>> {
+  both_ways(five_chunks(), slice, values)
+}
+
+test of_five {
+  Slice { step: -3 }, [1, 2, 3]                => [[10, 3, 12], [], [13], [2, 15], [16, 1]]
+  Slice { start: 2, stop: 7 }, none            => [[10, 11], [], [], [], [17]]
+  Slice { step: -2 }, none                     => [[10, 12], [], [], [14], [16]]
+  Slice { start: 2, stop: 7 }, [1, 2]          => [[10, 11, 1], [], [2], [], [17]]
+  Slice { start: 2, stop: 5 }, [1, 2, 3, 4, 5] => [[10, 11, 1], [], [2], [3, 4, 5, 15], [16, 17]]
+  Slice { start: 3, stop: 3 }, [1, 2]          => [[10, 11, 12, 1, 2], [], [13], [14, 15], [16, 17]]
+  Slice { start: 5, stop: 2 }, [1, 2]          => [[10, 11, 12], [], [13], [14, 1, 2, 15], [16, 17]]
+  Slice { start: 99 }, [1, 2]                  => [[10, 11, 12], [], [13], [14, 15], [16, 17, 1, 2]]
+}
+
+test both_ways {
+  [[], [10]], Slice { start: 0, stop: 0 }, [1, 2] => [[1, 2], [10]]
+  [[10], []], Slice { start: 1 }, [1, 2]          => [[10, 1, 2], []]
+  [], Slice {}, [1, 2]                            => [[1, 2]]
+  [], Slice {}, []                                => []
+  [], Slice {}, none                              => []
+}
+
+test "a read after a deletion uses the new sizes" {
+  var list = ChunkedList(five_chunks())
+  expect Slice { step: -3 }.read_chunked(list) == [17, 14, 11]
+  Slice { start: 2, stop: 7 }.delete_chunked(edit list)
+  expect list.layout.chunk_count() == 5 and list.layout.sizes() == [2, 0, 0, 0, 1]
+  expect Slice { step: -1 }.read_chunked(list) == [17, 11, 10]
+}
+
+test "a call that's refused changes nothing" {
+  var list = ChunkedList(five_chunks())
+  expect Slice { step: -3 }.assign_chunked(edit list, [1, 2]) fails WrongCount {
+    selected: 3,
+    given: 2,
+  }
+
+  expect Slice { start: 2, stop: 5 }.resolve(8).assign_chunked(edit list, [1, 2]) fails WrongCount {
+    selected: 3,
+    given: 2,
+  }
+
+  too_far = Slice { start: 2, stop: 9 }.resolve(9)
+  expect too_far.read_chunked(list) fails OutOfRange { position: 8, length: 8 }
+  expect too_far.delete_chunked(edit list) fails OutOfRange { position: 8, length: 8 }
+  expect too_far.assign_chunked(edit list, [1, 2]) fails OutOfRange { position: 8, length: 8 }
+  expect list.chunks == five_chunks()
+  expect_true_layout(list)
+}
+
+test "every small edit puts items where the plain version does" {
+  for sizes in small_layouts {
+    for slice in slices_within(4) {
+      var deleted = ChunkedList(labeled(sizes))
+      slice.delete_chunked(edit deleted)
+      expect deleted.chunks == edited(sizes, slice, 0)
+      expect_true_layout(deleted)
+      for count in value_counts(slice, sizes.sum()) {
+        var assigned = ChunkedList(labeled(sizes))
+        slice.assign_chunked(edit assigned, labeled_values(count))
+        expect assigned.chunks == edited(sizes, slice, count)
+        expect_true_layout(assigned)
+      }
+    }
+  }
+}
+
+type Call = splice(u8) | assign_slice | assign_selection | delete_slice | delete_selection
+
+test "any run of edits matches a plain list" (chunks: [List<Text>], steps: [(Call, SmallSlice)]) {
+  var list = ChunkedList(copy chunks), plain = chunks.flat_map(chunk => chunk)
+  for number, (call, small) in steps {
+    slice = if call is :splice(_) { Slice { ..small.slice(), step: 1 } } else { small.slice() }
+    selection = slice.resolve(plain.size)
+    expect slice.read_chunked(list) == slice.read(plain)
+    expect selection.read_chunked(list) == slice.read(plain)
+    count = if call is :splice(given) { Int(given) } else { selection.count }
+    values = List.filled_by(count, i => "{number}.{i}")
+    match call {
+      :splice(_) | :assign_slice => slice.assign_chunked(edit list, values)
+      :assign_selection => selection.assign_chunked(edit list, values)
+      :delete_slice => slice.delete_chunked(edit list)
+      :delete_selection => selection.delete_chunked(edit list)
+    }
+
+    if call is :delete_slice | :delete_selection {
+      slice.delete(edit plain)
+    } else {
+      slice.assign(edit plain, values)
+    }
+
+    expect list.chunks.flat_map(chunk => chunk) == plain
+    expect_true_layout(list)
+  }
+}
+
+unique type Ticket { number: Int }
+
+test "items that can't be copied can be deleted, and taken back" {
+  var list = ChunkedList(List.filled_by(2, chunk => List.filled_by(3, i => Ticket {
+    number: 3 * chunk + i,
+  })))
+
+  Slice { step: -3 }.delete_chunked(edit list)
+  Slice { start: 1, stop: 3 }.resolve(list.length()).delete_chunked(edit list)
+  expect_true_layout(list)
+  expect list.into_chunks().map(chunk => chunk.map(ticket => ticket.number)) == [[0], [4]]
+}
+
+test "items may be borrowed" {
+  text = "one two,three four".upper_ascii()
+  var list = ChunkedList(text.split(',').map(half => half.words().list()))
+  Slice { start: 1, stop: 3 }.assign_chunked(edit list, text.words().list())
+  Slice { stop: 1 }.delete_chunked(edit list)
+  expect Slice { step: -1 }.read_chunked(list).join("/") == "FOUR/FOUR/TWO,THREE/ONE"
+}
