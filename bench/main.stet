@@ -1,6 +1,6 @@
 // Times each operation on large inputs. It prints a number from each answer too, so that none of
 // the work can be optimized away.
-import slices { Chunks, Slice }
+import slices { ChunkedList, Chunks, Slice }
 
 const item_count = 50_000_000
 const chunk_count = 5_000_000
@@ -36,6 +36,30 @@ fn main() {
   timed("plan every third item", () => chunks.plan(thirds.resolve(chunks.length())).size)
   timed("plan every millionth item", () => {
     chunks.plan(Slice { step: 1_000_000 }.resolve(chunks.length())).size
+  })
+
+  timed("plan deleting every third item", () => thirds.plan_delete(chunks).parts.size)
+
+  var list = ChunkedList(List.filled_by(1_000_000, chunk => List.filled(4, chunk)))
+  timed("assign and read 100,000 short slices in chunks", () => {
+    var total = 0
+    for i in 0..100_000 {
+      slice = Slice { start: 39 * i, stop: 39 * i + 3 }
+      slice.assign_chunked(edit list, [1, 2, 3])
+      total += slice.read_chunked(list).sum()
+    }
+
+    total
+  })
+
+  timed("delete the first item of a million chunks, 100 times", () => {
+    for _ in 0..100 { Slice { stop: 1 }.delete_chunked(edit list) }
+    list.length()
+  })
+
+  timed("delete every third item in chunks", () => {
+    thirds.delete_chunked(edit list)
+    list.length()
   })
 
   timed("intersect pairs of large strides", () => {

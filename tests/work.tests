@@ -1,7 +1,7 @@
 // A call that does far more work than it should still gives the right answer. So these inputs are
 // large enough that it would take billions of steps, and run past the test's limit.
 
-import slices { Chunks, Slice }
+import slices { ChunkedList, Chunks, Slice }
 
 const most = Int.max_value()
 const long = 1_000_000
@@ -93,4 +93,59 @@ test "an edit that selects and adds nothing doesn't visit the items" {
   }
 
   expect items.size == long and items.sum() == long
+}
+
+test "an edit is planned without scanning the chunks" {
+  // Empty chunks lie between the two items, and between the first item and an insertion after it.
+  layout =
+    Chunks(List.filled_by(long, chunk => if chunk == 0 or chunk == long - 1 { 1 } else { 0 }))
+  all = Slice {}.resolve(2)
+  for _ in 0..20_000 {
+    expect Slice {}.plan_delete(layout).parts.size == 2 and all.plan_delete(layout).parts.size == 2
+    expect Slice {}.plan_assign(layout, 5).parts.size == 2
+    expect all.plan_assign(layout, 2).parts.size == 2
+    expect Slice { start: 1, stop: 1 }.plan_assign(layout, 1).parts[0].chunk == 0
+    expect Slice { start: 2 }.plan_assign(layout, 1).parts[0].chunk == long - 1
+  }
+}
+
+test "a read, or an assignment that changes no size, takes no pass over the chunks" {
+  var list = ChunkedList(List.filled_by(long, _ => List.filled(4, 0)))
+  for i in 0..100_000 {
+    slice = Slice { start: 39 * i, stop: 39 * i + 3 }
+    slice.assign_chunked(edit list, [i, i + 1, i + 2])
+    expect slice.read_chunked(list) == [i, i + 1, i + 2]
+  }
+
+  for i in 0..20_000 {
+    ends = Slice { start: i, step: 4 * long - 1 - i }.resolve(list.length())
+    ends.assign_chunked(edit list, [1, 2])
+    expect ends.read_chunked(list) == [1, 2]
+    Slice { stop: 0 }.delete_chunked(edit list)
+  }
+}
+
+test "a layout takes no pass for a plan that changes no size" {
+  var layout = Chunks(List.filled(long, 4))
+  for start in 0..50_000 {
+    layout.update(Slice { start, stop: start + 3 }.plan_assign(layout, 3))
+  }
+
+  expect layout.length() == 4 * long
+}
+
+test "an edit of many chunks takes one pass, and not one for each" {
+  var list = ChunkedList(List.filled_by(300_000, _ => List.filled(2, 0)))
+  Slice { step: each(2, -2) }.delete_chunked(edit list)
+  expect list.layout.sizes() == List.filled(300_000, 1)
+}
+
+test "an edit doesn't copy or visit the chunks that it doesn't name" {
+  var list = ChunkedList([List.filled(long, 0), List.filled(1, 0), List.filled(long, 0)])
+  for _ in 0..50_000 {
+    Slice { start: long + 1, stop: long + 1 }.assign_chunked(edit list, [1, 2])
+    Slice { start: long, stop: long + 3, step: 2 }.delete_chunked(edit list)
+  }
+
+  expect list.layout.sizes() == [long, 1, long] and list.chunks[1] == [1]
 }
