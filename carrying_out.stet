@@ -21,6 +21,10 @@ NotAsPlanned is Shown {
 pub fn Part.assign<T: Copy>(self, edit items: List<T>, values: [T]) fails NotAsPlanned {
   from values
 
+  claim succeeds == (@accepts(old items.size) and values.size == @value_count)
+  claim if fails NotAsPlanned(failure) { @is_refusal(old items.size, failure) }
+  claim if succeeds { @turns(old items, values, items) } else { identical(items, old items) }
+
   @check(items.size, values.size)
   @write(edit items, values)
 }
@@ -28,12 +32,19 @@ pub fn Part.assign<T: Copy>(self, edit items: List<T>, values: [T]) fails NotAsP
 // Carries out this part of a deletion on its chunk. It's `assign` with no values, for any kind of
 // item.
 pub fn Part.delete<T>(self, edit items: List<T>) fails NotAsPlanned {
+  claim succeeds == (@accepts(old items.size) and @value_count == 0)
+  claim if fails NotAsPlanned(failure) { @is_refusal(old items.size, failure) }
+  claim if succeeds { @turns(old items, [], items) } else { identical(items, old items) }
+
   @check(items.size, 0)
-  if items.size == @old_size { @within.remove_from(edit items) }
+  if items.size == @old_size { @remove(edit items) }
 }
 
 // Going on with the wrong chunk or the wrong values would silently lose items.
 fn Part.check(self, size: Length, value_count: Length) fails NotAsPlanned {
+  claim succeeds == (@accepts(size) and value_count == @value_count)
+  claim if fails NotAsPlanned(failure) { @is_refusal(size, failure) }
+
   if size != @old_size and not (size == 0 and @keeps_none()) { fail :chunk(@chunk) }
   if value_count != @value_count { fail :value_count(@value_count) }
 }
@@ -41,6 +52,10 @@ fn Part.check(self, size: Length, value_count: Length) fails NotAsPlanned {
 fn Part.write<T: Copy>(self, edit items: List<T>, values: [T]) {
   from values
 
+  proved require @accepts(items.size) and values.size == @value_count
+  claim @turns(old items, values, items)
+
+  spec before = items
   run = values[@takes.first..@takes.first + @takes.count]
   if items.size != @old_size {
     // The chunk wasn't fetched, since the values are all that it will hold.
@@ -53,10 +68,31 @@ fn Part.write<T: Copy>(self, edit items: List<T>, values: [T]) {
   } else {
     items.replace_range(@place, @place + @within.count, copy run)
   }
+
+  proof if before.size == @old_size { forms_agree(@within, @place, before, run, items) }
+}
+
+fn Part.remove<T>(self, edit items: List<T>) {
+  proved require items.size == @old_size and @value_count == 0
+  claim @turns(old items, [], items)
+
+  spec before = items
+  @within.remove_from(edit items)
+  proof forms_agree(@within, @place, before, [], items)
 }
 
 // Gives each chunk that the plan names its new size, so that the layout is ready for the next plan.
 pub fn Chunks.update(edit self, plan: EditPlan) fails NotAsPlanned {
+  claim succeeds == (old self).matches(plan)
+  claim if succeeds { plan.resizes(old self, self) } else { identical(self, old self) }
+  claim (fails :length(_)) == (old @length() != plan.old_length)
+  claim if fails :length(length) { length == plan.old_length }
+  claim if fails :chunk(chunk) {
+    any part in plan.parts { part.chunk == chunk and not @has_chunk_of(part) }
+  }
+
+  claim never fails :value_count(_)
+
   if @length() != plan.old_length { fail :length(plan.old_length) }
   for part in plan.parts {
     is_created = part.chunk == 0 and part.old_size == 0 and @chunk_count() == 0
@@ -68,10 +104,34 @@ pub fn Chunks.update(edit self, plan: EditPlan) fails NotAsPlanned {
 
 // Takes one pass, from the lowest chunk that's named, or none if no size changes.
 fn Chunks.resize(edit self, plan: EditPlan) {
+  proved require @matches(plan)
+  claim plan.resizes(old self, self)
+
   if plan.parts.all(part => part.new_size == part.old_size) { return }
   if @starts.size == 1 { @starts.push(0) }
+  spec before = @starts
   var shift = 0, done = 0
   for chunk in plan.ascending(0).chunk..@starts.size - 1 {
+    // The chunks before this one have their new sizes, and those after it are as they were.
+    invariant @starts.size == before.size and @starts[0] == 0 and 0 <= done <= plan.parts.size
+    invariant @starts[chunk] == before[chunk] + shift
+    invariant every i in chunk + 1..before.size { @starts[i] == before[i] }
+    invariant every j in 0..=chunk {
+      every i in 0..j { @starts[i] <= @starts[j] }
+    }
+
+    invariant every i, part in plan.parts { (part.chunk < chunk) == (plan.rank(i) < done) }
+    invariant shift <= if done == plan.parts.size { max_length - plan.old_length } else { 0 }
+    invariant every part in plan.parts {
+      if part.chunk < chunk {
+        @starts[part.chunk + 1] - @starts[part.chunk] == part.new_size
+      }
+    }
+
+    invariant every i in 0..chunk {
+      plan.names(i) or @starts[i + 1] - @starts[i] == before[i + 1] - before[i]
+    }
+
     if done < plan.parts.size and plan.ascending(done).chunk == chunk {
       shift += plan.ascending(done).new_size - plan.ascending(done).old_size
       done += 1
@@ -83,5 +143,69 @@ fn Chunks.resize(edit self, plan: EditPlan) {
 
 // Returns the part that comes at this index when the lowest chunk is first.
 fn EditPlan.ascending(self, index: Int) -> Part {
+  proved require 0 <= index < @parts.size
+
   @parts[if @step > 0 { index } else { @parts.size - 1 - index }]
+}
+
+spec fn EditPlan.rank(self, index: Int) -> Int {
+  if @step > 0 { index } else { @parts.size - 1 - index }
+}
+
+// The chunk has the size that was planned, or it's an empty stand-in for one that keeps nothing.
+pub spec fn Part.accepts(self, size: Int) -> Bool {
+  size == @old_size or (size == 0 and @within.count == @old_size)
+}
+
+// A chunk of the wrong size is reported before a wrong number of values.
+pub spec fn Part.is_refusal(self, size: Int, failure: NotAsPlanned) -> Bool {
+  if @accepts(size) { failure == :value_count(@value_count) } else { failure == :chunk(@chunk) }
+}
+
+// `after` is what this part makes of its chunk. If `before` is a stand-in, it's the values alone.
+pub spec fn Part.turns<T: Exact>(self, before: [T], values: [T], after: [T]) -> Bool {
+  if values.size != @value_count or after.size != @new_size { return false }
+  run = values[@takes.first..@takes.first + @takes.count]
+  if before.size == @old_size {
+    @within.edits_as(@place, before, run, after)
+  } else {
+    identical(after, if @within.step > 0 { run } else { run.reversed() })
+  }
+}
+
+// `after` is what a plain list's edit makes of `before`: a deletion if there are no values, a
+// replacement if there's one for each position, and a splice if the positions are a run at `place`.
+pub spec fn Selection.edits_as<T: Exact>(
+  self,
+  place: Int,
+  before: [T],
+  values: [T],
+  after: [T],
+) -> Bool {
+  (if values.size == 0 { identical(after, @unselected(before)) })
+    and (if values.size == @count { @assigns_as(before, values, after) })
+    and if @is_run(before.size, place) {
+      identical(after, before[..place] + values + before[place + @count..])
+    }
+}
+
+// The chunks that the plan names have their new sizes in `after`, and the others have their old
+// ones.
+pub spec fn EditPlan.resizes(self, before: Chunks, after: Chunks) -> Bool {
+  after.count() == @count_after(before.count())
+    and (every part in @parts {
+      part.chunk < after.count() and after.size(part.chunk) == part.new_size
+    })
+    and every chunk in 0..before.count() {
+      @names(chunk) or after.size(chunk) == before.size(chunk)
+    }
+}
+
+// The number of chunks stays the same, unless there were none and the edit has values.
+pub spec fn EditPlan.count_after(self, count: Int) -> Int {
+  if count == 0 and @parts.size > 0 { 1 } else { count }
+}
+
+pub spec fn EditPlan.names(self, chunk: Int) -> Bool {
+  any part in @parts { part.chunk == chunk }
 }

@@ -4,6 +4,7 @@ part of slices
 
 // A list that's stored in chunks. Its edits keep the layout's sizes right.
 pub type ChunkedList<T> { pub readonly chunks: List<List<T>>, pub readonly layout: Chunks }
+  claim @layout.describes(@chunks)
 
 // Takes the chunks, in order. A chunk may be empty.
 pub fn ChunkedList.new(take chunks: List<List<T>>) -> ChunkedList<T> fails InvalidChunks {
@@ -29,6 +30,8 @@ pub fn Selection.read_chunked<T: Copy>(self, list: ChunkedList<T>) -> List<T> fa
 }
 
 fn ChunkedList.gather<T: Copy>(self, selection: Selection) -> List<T> {
+  proved require selection.lies_within(@layout.start(@layout.count()))
+
   var answer = List<T>()
   for piece in @layout.split(selection) { answer.append(piece.within.gather(@chunks[piece.chunk])) }
   answer
@@ -53,8 +56,18 @@ pub fn Selection.assign_chunked<T: Copy>(self, edit list: ChunkedList<T>, values
 fn ChunkedList.write<T: Copy>(edit self, plan: EditPlan, values: [T]) {
   from values
 
+  proved require @layout.matches(plan)
+    and every part in plan.parts { part.value_count == values.size }
+  claim plan.turns(old @chunks, values, @chunks)
+
   if @chunks.is_empty() and not plan.parts.is_empty() { @chunks.push([]) }
-  for part in plan.parts { part.write(edit @chunks[part.chunk], values) }
+  spec before = @chunks
+  for done, part in plan.parts {
+    invariant turn(plan.parts[..done], before, values, @chunks)
+
+    part.write(edit @chunks[part.chunk], values)
+  }
+
   @layout.resize(plan)
 }
 
@@ -69,6 +82,45 @@ pub fn Selection.delete_chunked<T>(self, edit list: ChunkedList<T>) fails OutOfR
 }
 
 fn ChunkedList.remove(edit self, plan: EditPlan) {
-  for part in plan.parts { part.within.remove_from(edit @chunks[part.chunk]) }
+  proved require @layout.matches(plan) and every part in plan.parts { part.value_count == 0 }
+  claim plan.turns(old @chunks, [], @chunks)
+
+  for done, part in plan.parts {
+    invariant turn(plan.parts[..done], old @chunks, [], @chunks)
+
+    part.remove(edit @chunks[part.chunk])
+  }
+
   @layout.resize(plan)
+}
+
+// The layout has the true size of each chunk.
+pub spec fn Chunks.describes<T: Exact>(self, chunks: [List<T>]) -> Bool {
+  @count() == chunks.size and every chunk, items in chunks { items.size == @size(chunk) }
+}
+
+// `after` is the chunks once the plan has been carried out.
+pub spec fn EditPlan.turns<T: Exact>(
+  self,
+  before: [List<T>],
+  values: [T],
+  after: [List<T>],
+) -> Bool {
+  turn(@parts, if @count_after(before.size) > before.size { [[]] } else { before }, values, after)
+}
+
+// Each of the parts has been carried out on its chunk, and no other chunk has changed.
+pub spec fn turn<T: Exact>(
+  parts: [Part],
+  before: [List<T>],
+  values: [T],
+  after: [List<T>],
+) -> Bool {
+  after.size == before.size
+    and (every part in parts {
+      part.chunk < before.size and part.turns(before[part.chunk], values, after[part.chunk])
+    })
+    and every chunk in 0..before.size {
+      (any part in parts { part.chunk == chunk }) or identical(after[chunk], before[chunk])
+    }
 }

@@ -67,7 +67,7 @@ pub fn Chunks.chunk_count(self) -> Size {
 // Returns the number of items in a chunk, or none if there's no such chunk.
 pub fn Chunks.size_of(self, chunk: Int) -> Length? {
   claim (result is not none) == (0 <= chunk < @count())
-  claim if result is some(size) { size == @start(chunk + 1) - @start(chunk) }
+  claim if result is some(size) { size == @size(chunk) }
 
   if 0 <= chunk < @chunk_count() { @starts[chunk + 1] - @starts[chunk] } else { none }
 }
@@ -75,7 +75,7 @@ pub fn Chunks.size_of(self, chunk: Int) -> Length? {
 // Lists each chunk's size, which is what `Chunks.new` takes.
 pub fn Chunks.sizes(self) -> List<Int> {
   claim result.size == @count()
-  claim every chunk, size in result { size == @start(chunk + 1) - @start(chunk) }
+  claim every chunk, size in result { size == @size(chunk) }
 
   List.filled_by(@chunk_count(), chunk => @starts[chunk + 1] - @starts[chunk])
 }
@@ -161,6 +161,12 @@ pub spec fn Chunks.start(self, chunk: Int) -> Int {
   require 0 <= chunk <= @count()
 
   @starts[chunk]
+}
+
+pub spec fn Chunks.size(self, chunk: Int) -> Int {
+  require 0 <= chunk < @count()
+
+  @start(chunk + 1) - @start(chunk)
 }
 
 // The piece has at least one item. They're all inside its chunk, and are the ones that the

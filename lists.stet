@@ -120,6 +120,7 @@ pub fn Selection.delete<T>(self, edit items: List<T>) fails OutOfRange {
 fn Selection.remove_from<T>(self, edit items: List<T>) {
   proved require @lies_within(items.size)
   claim identical(items, @unselected(old items))
+  claim items.size == old items.size - @count
 
   if @count == 0 { return }
   targets = @ascending()

@@ -7,7 +7,7 @@ pub module
 
 must not panic
 
-part selection, intersection, chunks, lists, plans, carrying_out, chunked_list
+part selection, intersection, chunks, lists, plans, carrying_out, chunked_list, lemmas/plans
 
 // A number of items. They needn't be in memory, so this goes further than a Size does.
 pub type Length = Int where it >= 0
