@@ -8,32 +8,62 @@ pub type ChunkedList<T> { pub readonly chunks: List<List<T>>, pub readonly layou
 
 // Takes the chunks, in order. A chunk may be empty.
 pub fn ChunkedList.new(take chunks: List<List<T>>) -> ChunkedList<T> fails InvalidChunks {
+  claim succeeds == are_valid((old chunks).map(chunk => chunk.size))
+  claim if succeeds { identical(result.chunks, old chunks) }
+
   layout = Chunks(chunks.map(chunk => chunk.size))
   ChunkedList { chunks, layout }
 }
 
 // The number of items in all the chunks.
-pub fn ChunkedList.length(self) -> Length { @layout.length() }
+pub fn ChunkedList.length(self) -> Length {
+  claim result == joined(@chunks).size
+
+  proof chunks_are_ranges(@layout, @chunks)
+  @layout.length()
+}
 
 // Gives the chunks back without copying them.
-pub fn ChunkedList.into_chunks(take self) -> List<List<T>> { take @chunks }
+pub fn ChunkedList.into_chunks(take self) -> List<List<T>> {
+  claim identical(result, old @chunks)
+
+  take @chunks
+}
 
 // Returns copies of the selected items, in the slice's order.
 pub fn Slice.read_chunked<T: Copy>(self, list: ChunkedList<T>) -> List<T> {
+  claim @resolve(list.length()).reads_as(joined(list.chunks), result)
+
   list.gather(@resolve(list.length()))
 }
 
 // Returns copies of the selected items, in the selection's order.
 pub fn Selection.read_chunked<T: Copy>(self, list: ChunkedList<T>) -> List<T> fails OutOfRange {
+  claim succeeds == @fits(list.length())
+  claim if succeeds { @reads_as(joined(list.chunks), result) }
+  claim if fails OutOfRange(failure) { @is_overrun(list.length(), failure) }
+
   @check_fits(list.length())
   list.gather(self)
 }
 
 fn ChunkedList.gather<T: Copy>(self, selection: Selection) -> List<T> {
   proved require selection.lies_within(@layout.start(@layout.count()))
+  claim selection.reads_as(joined(@chunks), result)
 
+  proof chunks_are_ranges(@layout, @chunks)
+  pieces = @layout.split(selection)
   var answer = List<T>()
-  for piece in @layout.split(selection) { answer.append(piece.within.gather(@chunks[piece.chunk])) }
+  for done, piece in pieces {
+    invariant answer.size == filled(pieces, done)
+    invariant every i in 0..answer.size {
+      0 <= selection.position(i) < joined(@chunks).size
+        and identical(answer[i], joined(@chunks)[selection.position(i)])
+    }
+
+    answer.append(piece.within.gather(@chunks[piece.chunk]))
+  }
+
   answer
 }
 
@@ -42,7 +72,29 @@ pub fn Slice.assign_chunked<T: Copy>(self, edit list: ChunkedList<T>, values: [T
     fails WrongCount | TooLong {
   from values
 
-  list.write(@plan_assign(list.layout, values.size), values)
+  spec before = old list
+  spec targets = @resolve(before.length())
+  spec place = min(@walk(before.length(), 0), before.length())
+  spec left = before.length() - targets.count
+
+  claim (fails WrongCount(_)) == (@step != 1 and values.size != targets.count)
+  claim (fails TooLong(_)) == (@step == 1 and left + values.size > max_length)
+  claim if fails WrongCount { selected, given } {
+    selected == targets.count and given == values.size
+  }
+
+  claim if fails TooLong { kept, given } { kept == left and given == values.size }
+  claim if fails { identical(list, before) }
+  claim if succeeds {
+    targets.edits_as(place, joined(before.chunks), values, joined(list.chunks))
+      and @plan_assign(before.layout, values.size).turns(before.chunks, values, list.chunks)
+  }
+
+  plan = @plan_assign(list.layout, values.size)
+  list.write(plan, values)
+  proof plan_edits_whole_list(
+    before.layout, plan, targets, place, before.chunks, values, list.chunks,
+  )
 }
 
 // Replaces each selected item with the value at the same index. No chunk's size changes.
@@ -50,7 +102,21 @@ pub fn Selection.assign_chunked<T: Copy>(self, edit list: ChunkedList<T>, values
     fails OutOfRange | WrongCount {
   from values
 
-  list.write(@plan_assign(list.layout, values.size), values)
+  spec before = old list
+
+  claim succeeds == (@fits(before.length()) and values.size == @count)
+  claim (fails OutOfRange(_)) == not @fits(before.length())
+  claim if fails OutOfRange(failure) { @is_overrun(before.length(), failure) }
+  claim if fails WrongCount { selected, given } { selected == @count and given == values.size }
+  claim if fails { identical(list, before) }
+  claim if succeeds {
+    @assigns_as(joined(before.chunks), values, joined(list.chunks))
+      and @plan_assign(before.layout, values.size).turns(before.chunks, values, list.chunks)
+  }
+
+  plan = @plan_assign(list.layout, values.size)
+  list.write(plan, values)
+  proof plan_edits_whole_list(before.layout, plan, self, @first, before.chunks, values, list.chunks)
 }
 
 fn ChunkedList.write<T: Copy>(edit self, plan: EditPlan, values: [T]) {
@@ -73,12 +139,40 @@ fn ChunkedList.write<T: Copy>(edit self, plan: EditPlan, values: [T]) {
 
 // Removes the selected items. The others keep their order and their chunks.
 pub fn Slice.delete_chunked<T>(self, edit list: ChunkedList<T>) {
-  list.remove(@plan_delete(list.layout))
+  spec before = old list
+  spec targets = @resolve(before.length())
+
+  claim identical(joined(list.chunks), targets.unselected(joined(before.chunks)))
+  claim @plan_delete(before.layout).turns(before.chunks, [], list.chunks)
+
+  plan = @plan_delete(list.layout)
+  list.remove(plan)
+  proof plan_edits_whole_list(
+    before.layout,
+    plan,
+    targets,
+    targets.first,
+    before.chunks,
+    [],
+    list.chunks,
+  )
 }
 
 // Removes the selected items. The others keep their order and their chunks.
 pub fn Selection.delete_chunked<T>(self, edit list: ChunkedList<T>) fails OutOfRange {
-  list.remove(@plan_delete(list.layout))
+  spec before = old list
+
+  claim succeeds == @fits(before.length())
+  claim if fails OutOfRange(failure) { @is_overrun(before.length(), failure) }
+  claim if fails { identical(list, before) }
+  claim if succeeds {
+    identical(joined(list.chunks), @unselected(joined(before.chunks)))
+      and @plan_delete(before.layout).turns(before.chunks, [], list.chunks)
+  }
+
+  plan = @plan_delete(list.layout)
+  list.remove(plan)
+  proof plan_edits_whole_list(before.layout, plan, self, @first, before.chunks, [], list.chunks)
 }
 
 fn ChunkedList.remove(edit self, plan: EditPlan) {
@@ -92,6 +186,13 @@ fn ChunkedList.remove(edit self, plan: EditPlan) {
   }
 
   @layout.resize(plan)
+}
+
+// The plain list that the chunks hold.
+pub spec fn joined<T: Exact>(chunks: [List<T>]) -> [T] {
+  if chunks.is_empty() { return [] }
+  last = chunks.size - 1
+  joined(chunks[..last]) + chunks[last]
 }
 
 // The layout has the true size of each chunk.

@@ -7,7 +7,15 @@ pub module
 
 must not panic
 
-part selection, intersection, chunks, lists, plans, carrying_out, chunked_list, lemmas/plans
+part selection
+part intersection
+part chunks
+part lists
+part plans
+part carrying_out
+part chunked_list
+part lemmas/plans
+part lemmas/joining
 
 // A number of items. They needn't be in memory, so this goes further than a Size does.
 pub type Length = Int where it >= 0
