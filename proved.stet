@@ -1,7 +1,10 @@
 // The laws that span several calls. This file is only here for its proofs, and users can't import
 // it.
 
-import ./slices { Chunks, Selection, Slice }
+import ./slices {
+  ChunkedList, Chunks, EditPlan, Selection, Slice, joined, plan_edits_whole_list,
+  stand_in_is_enough, turn,
+}
 
 // Applying a composed slice equals applying its two parts in turn.
 pub fn composing_equals_slicing_twice(items: [Int], outer: Slice, inner: Slice) -> Bool {
@@ -43,4 +46,87 @@ pub fn deleting_allocates_nothing(edit items: List<Int>, slice: Slice, selection
 
   slice.delete(edit items)
   selection.delete(edit items)
+}
+
+pub type Edit = assign_slice | assign_selection | delete_slice | delete_selection
+
+// A chunked list that holds a plain list's items still does after the same edit is made to both.
+pub fn chunked_list_follows_plain_list(
+  edit list: ChunkedList<Int>,
+  edit plain: List<Int>,
+  kind: Edit,
+  slice: Slice,
+  selection: Selection,
+  values: [Int],
+) {
+  proved require joined(list.chunks) == plain
+  claim joined(list.chunks) == plain
+
+  match kind {
+    :assign_slice => {
+      slice.assign_chunked(edit list, values)
+      slice.assign(edit plain, values)
+    }
+    :assign_selection => {
+      selection.assign_chunked(edit list, values)
+      selection.assign(edit plain, values)
+    }
+    :delete_slice => {
+      slice.delete_chunked(edit list)
+      slice.delete(edit plain)
+    }
+    :delete_selection => {
+      selection.delete_chunked(edit list)
+      selection.delete(edit plain)
+    }
+  }
+}
+
+// Carrying out a plan's parts in any order, with or without fetching the chunks that keep nothing,
+// is never refused. It makes the plain list's edit, and the updated layout has the true sizes.
+pub fn edit_by_plan(
+  edit stored: List<List<Int>>,
+  edit layout: Chunks,
+  plan: EditPlan,
+  selection: Selection,
+  place: Int,
+  values: [Int],
+  order: [Int],
+  is_fetched: [Bool],
+) {
+  proved require layout.describes(stored) and layout.is_plan(plan, selection, place, values.size)
+  proved require is_order(order, plan.parts.size) and is_fetched.size == order.size
+  claim succeeds and layout.describes(stored) and plan.turns(old stored, values, stored)
+  claim selection.edits_as(place, joined(old stored), values, joined(stored))
+
+  spec original = stored
+  if stored.is_empty() and not plan.parts.is_empty() { stored.push([]) }
+  spec before = stored
+  parts = order.map(index => plan.parts[index])
+  for done, part in parts {
+    invariant turn(parts[..done], before, values, stored)
+
+    if part.keeps_none() and not is_fetched[done] { stored[part.chunk].clear() }
+    if values.is_empty() {
+      part.delete(edit stored[part.chunk])
+    } else {
+      part.assign(edit stored[part.chunk], values)
+    }
+
+    proof if part.keeps_none() and not is_fetched[done] {
+      stand_in_is_enough(part, before[part.chunk], values, stored[part.chunk])
+    }
+  }
+
+  proof plan_edits_whole_list(layout, plan, selection, place, original, values, stored)
+  layout.update(plan)
+}
+
+// The list has each index below `count` once.
+pub spec fn is_order(order: [Int], count: Int) -> Bool {
+  (every index in order { 0 <= index < count })
+    and (every index in 0..count { order.has(index) })
+    and every j in 0..order.size {
+      every i in 0..j { order[i] != order[j] }
+    }
 }

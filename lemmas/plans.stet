@@ -104,3 +104,19 @@ proof fn forms_agree<T: Exact>(
     prove every at in place..end { selection.position(at - place) == at }
   }
 }
+
+// A part that keeps nothing makes the same of an empty stand-in as it does of its chunk.
+pub proof fn stand_in_is_enough<T: Exact>(part: Part, before: [T], values: [T], after: [T]) {
+  require before.size == part.old_size, part.accepts(0), part.turns([], values, after)
+  claim part.turns(before, values, after)
+
+  if before.is_empty() { return }
+  within = part.within
+  run = values[part.takes.first..part.takes.first + part.takes.count]
+  selects_all(within, before.size)
+  prove within.position(0) < before.size and within.position(within.count - 1) < before.size
+  prove within.step.abs() == 1
+  prove within.first == if within.step > 0 { 0 } else { before.size - 1 }
+  only_range_selected(within, before, 0, before.size)
+  forms_agree(within, part.place, before, run, after)
+}
