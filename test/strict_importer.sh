@@ -13,7 +13,7 @@ stet add "$package" local/slices
 
 cat > program <<'END'
 import ./input
-import local/slices { Chunks, Length, Selection, Slice, Step }
+import local/slices { ChunkedList, Chunks, EditPlan, Length, Selection, Slice, Step }
 
 fn combine(selection: Selection, slice: Slice, number: Int) {
   Console.print("{selection.get(number) else -1} {selection.find(number) else -1}")
@@ -35,11 +35,56 @@ fn edited<T: Copy>(take items: List<T>, slice: Slice, selection: Selection) -> L
   items
 }
 
+fn edited_by_plans<T: Copy>(items: [T], slice: Slice, selection: Selection) -> List<T> {
+  var stored: List<List<T>> = [copy items, [], copy items]
+  var chunks = Chunks.new([items.size, 0, items.size])
+  assign_by(slice.plan_assign(chunks, items.size), edit stored, edit chunks, items)
+  values = selection.read(items)
+  assign_by(selection.plan_assign(chunks, values.size), edit stored, edit chunks, values)
+  delete_by(selection.plan_delete(chunks), edit stored, edit chunks)
+  plan = slice.plan_delete(chunks)
+  delete_by(plan, edit stored, edit chunks)
+  Console.print("{plan.parts.map(part => part.keeps_none())} {chunks.sizes()}")
+  Console.print("{chunks.chunk_count()} {chunks.size_of(2) else -1}")
+  stored.flat_map(chunk => chunk)
+}
+
+fn assign_by<T: Copy>(plan: EditPlan, edit stored: List<List<T>>, edit chunks: Chunks, values: [T]) {
+  from values
+
+  for part in plan.parts {
+    if edit stored.get(part.chunk) is some(items) { part.assign(edit items, values) }
+  }
+
+  chunks.update(plan)
+}
+
+fn delete_by<T>(plan: EditPlan, edit stored: List<List<T>>, edit chunks: Chunks) {
+  for part in plan.parts {
+    if edit stored.get(part.chunk) is some(items) { part.delete(edit items) }
+  }
+
+  chunks.update(plan)
+}
+
+fn edited_in_memory<T: Copy>(items: [T], slice: Slice, selection: Selection) -> List<T> {
+  var chunked_list = ChunkedList.new([copy items, [], copy items])
+  slice.assign_chunked(edit chunked_list, items)
+  selection.assign_chunked(edit chunked_list, selection.read_chunked(chunked_list))
+  selection.delete_chunked(edit chunked_list)
+  slice.delete_chunked(edit chunked_list)
+  Console.print("{chunked_list.length()} {slice.read_chunked(chunked_list).size}")
+  chunked_list.into_chunks().flat_map(chunk => chunk)
+}
+
 fn print_failures(selection: Selection) {
   var items: List<Int> = [1, 2, 3, 4]
   _ = selection.read(items[..1]) catch failure { Console.print("{failure}") }
   selection.assign(edit items, []) catch failure { Console.print("{failure}") }
   _ = Chunks.new([-1]) catch failure { Console.print("{failure}") }
+  var chunks = Chunks.new([9_223_372_036_854_775_807])
+  _ = Slice { stop: 0 }.plan_assign(chunks, 1) catch failure { Console.print("{failure}") }
+  chunks.update(Slice {}.plan_delete(Chunks.new([1]))) catch failure { Console.print("{failure}") }
 }
 
 fn main() {
@@ -54,6 +99,12 @@ fn main() {
   Console.print(edited<Text>(["a", "b", "c", "d", "e"], thirds, selection).join(" "))
   Console.print(edited<u8>(bytes, thirds, selection).utf8_lossy())
   Console.print("{selection == selection.reversed()}")
+  middle = Slice { start: length - 1, stop: -2 }
+  Console.print("{edited_by_plans<Int>([1, 2, 3, 4, 5], middle, selection)}")
+  Console.print(edited_by_plans<Text>(["a", "b", "c", "d", "e"], middle, selection).join(" "))
+  Console.print("{edited_in_memory<Int>([1, 2, 3, 4, 5], middle, selection)}")
+  Console.print(edited_in_memory<Text>(["a", "b", "c", "d", "e"], middle, selection).join(" "))
+  Console.print(edited_in_memory<u8>(bytes, middle, selection).utf8_lossy())
   print_failures(selection)
 }
 END
@@ -63,7 +114,8 @@ calls=$(cd "$package" && grep -lx -e 'pub module' -e 'part of slices' *.stet |
   while read -r file; do sed -n 's/^pub fn \([A-Za-z0-9_.]*\).*/\1/p' "$file"; done)
 test -n "$calls"
 for call in $calls; do
-  grep -qiF "$call(" program || { echo "the program never calls $call"; exit 1; }
+  sed 's/chunked_list/ChunkedList/g' program | grep -qiF "$call(" ||
+    { echo "the program never calls $call"; exit 1; }
 done
 
 cat > expected <<'END'
@@ -76,9 +128,23 @@ true true false
 a c
 ac
 false
+[false] [3, 0, 3]
+3 3
+[1, 3, 1, 2, 4, 5]
+[false] [3, 0, 3]
+3 3
+a c a b d e
+6 0
+[1, 3, 1, 2, 4, 5]
+6 0
+a c a b d e
+6 0
+acabde
 position 3 is selected, but the length is 1
 each position needs one value: 2 selected, 0 given
 chunk 0 has a negative size
+the length after the edit doesn't fit in an Int: 9223372036854775807 kept, 1 given
+the layout's length isn't the 1 that the plan was made for
 END
 
 cat > no_input <<'END'

@@ -1,0 +1,66 @@
+#!/bin/sh
+# Edits chunks of several kinds of item, in a program that reads input and must neither panic nor
+# hang. A release proves the generic calls again for each kind, which the package's own proofs don't.
+set -eu
+
+package=$PWD
+project=$(mktemp -d)
+trap 'rm -rf "$project"' EXIT
+cd "$project"
+stet new . tool empty
+stet add "$package" local/slices
+
+cat > src/main.stet <<'END'
+must not panic
+must terminate
+
+import io
+import local/slices { ChunkedList, Chunks, Slice }
+
+unique type Ticket { number: Int }
+data Tagged { tags: Map<Text, F64> }
+
+fn deleted<T>(take front: List<T>, take back: List<T>) -> List<List<T>> {
+  for part in Slice { stop: 1 }.plan_delete(Chunks([front.size])).parts { part.delete(edit front) }
+  var list = ChunkedList([front, back])
+  Slice { step: -3 }.delete_chunked(edit list)
+  Slice { stop: 1 }.resolve(list.length()).delete_chunked(edit list)
+  list.into_chunks()
+}
+
+fn assigned<T: Copy>(items: [T]) -> List<T> {
+  var front = copy items
+  for part in Slice { stop: 0 }.plan_assign(Chunks([items.size]), items.size).parts {
+    part.assign(edit front, items)
+  }
+
+  var list = ChunkedList([front, copy items])
+  Slice { start: 1, stop: -1 }.assign_chunked(edit list, items)
+  backward = Slice { step: -1 }.resolve(list.length())
+  backward.assign_chunked(edit list, Slice {}.read_chunked(list))
+  backward.reversed().read_chunked(list)
+}
+
+fn tickets(first: u8) -> List<Ticket> { List.filled_by(4, i => Ticket { number: first + i }) }
+
+fn main() {
+  bytes = io.stdin().read_all()
+  input = bytes.utf8() else return
+  words = input.words().list()
+  Console.print("{deleted(tickets(0), tickets(4)).map(chunk => chunk.map(each => each.number))}")
+  Console.print(deleted(words, words).map(chunk => chunk.join(" ")).join(","))
+  Console.print(assigned(words).join(" "))
+  Console.print("{assigned<F64>([1.5, 2.5])} {assigned<Int?>([1, none]).map(n => n else 0)}")
+  Console.print("{assigned([Tagged { tags: Map.of_pairs([("a", 0.5)]) }]).size}")
+}
+END
+
+stet release
+printf 'a b c' | out/main > printed
+diff - printed <<'END'
+[[3], [5, 6]]
+,a b
+c c b a a
+[2.5, 2.5, 1.5, 1.5] [0, 0, 1, 1]
+3
+END
