@@ -48,6 +48,7 @@ pub fn Slice.plan_assign(self, layout: Chunks, value_count: Length) -> EditPlan
   spec place = min(@walk(layout.length(), 0), layout.length())
   spec left = layout.length() - targets.count
 
+  claim terminates
   claim (fails WrongCount(_)) == (@step != 1 and value_count != targets.count)
   claim (fails TooLong(_)) == (@step == 1 and left + value_count > max_length)
   claim if fails WrongCount { selected, given } {
@@ -68,6 +69,7 @@ pub fn Slice.plan_assign(self, layout: Chunks, value_count: Length) -> EditPlan
 // Plans an assignment of this many values, which has to be one for each position.
 pub fn Selection.plan_assign(self, layout: Chunks, value_count: Length) -> EditPlan
     fails OutOfRange | WrongCount {
+  claim terminates
   claim succeeds == (@fits(layout.length()) and value_count == @count)
   claim (fails OutOfRange(_)) == not @fits(layout.length())
   claim if fails OutOfRange(failure) { @is_overrun(layout.length(), failure) }
@@ -83,6 +85,7 @@ pub fn Selection.plan_assign(self, layout: Chunks, value_count: Length) -> EditP
 pub fn Slice.plan_delete(self, layout: Chunks) -> EditPlan {
   spec targets = @resolve(layout.length())
 
+  claim terminates
   claim layout.is_plan(result, targets, targets.first, 0)
 
   selection = @resolve(layout.length())
@@ -91,6 +94,7 @@ pub fn Slice.plan_delete(self, layout: Chunks) -> EditPlan {
 
 // Plans the removal of the selected items.
 pub fn Selection.plan_delete(self, layout: Chunks) -> EditPlan fails OutOfRange {
+  claim terminates
   claim succeeds == @fits(layout.length())
   claim if fails OutOfRange(failure) { @is_overrun(layout.length(), failure) }
   claim if succeeds { layout.is_plan(result, self, @first, 0) }
