@@ -19,7 +19,7 @@ pub proof fn plan_edits_whole_list<T: Exact>(
   (items, edited) = (joined(before), joined(after))
   chunks_are_ranges(layout, before)
   if before.is_empty() {
-    prove items.size == 0 and selection.count == 0
+    // With no chunks, the values are all that there is afterward.
     prove identical(edited, values)
   } else if values.size == 0 {
     deletes_up_to(layout, plan, selection, place, before, values, after, before.size)
@@ -61,11 +61,6 @@ proof fn part_selects(layout: Chunks, part: Part, selection: Selection, value_co
   claim every at in 0..part.old_size {
     part.within.selects(at) == selection.selects(layout.start(part.chunk) + at)
   }
-
-  prove every index in part.offset..part.offset + part.within.count {
-    layout.start(part.chunk) + part.within.position(index - part.offset)
-      == selection.position(index)
-  }
 }
 
 // A chunk that the plan doesn't name holds no selected position.
@@ -82,6 +77,7 @@ proof fn unnamed_selects_none(
   claim every at in layout.start(chunk)..layout.start(chunk + 1) { not selection.selects(at) }
 }
 
+// A deletion's first `count` chunks hold what it leaves of their items.
 proof fn deletes_up_to<T: Exact>(
   layout: Chunks,
   plan: EditPlan,
@@ -131,6 +127,7 @@ proof fn unselected_joins<T: Exact>(
   }
 }
 
+// With a value for each position, no chunk moves, so each item can be followed on its own.
 proof fn replaces_whole_list<T: Exact>(
   layout: Chunks,
   plan: EditPlan,
@@ -146,7 +143,6 @@ proof fn replaces_whole_list<T: Exact>(
 
   (items, edited) = (joined(before), joined(after))
   prove every part in plan.parts { part.takes.count == part.within.count }
-  prove layout.describes(after)
   chunks_are_ranges(layout, before)
   chunks_are_ranges(layout, after)
   prove every index in 0..selection.count {
@@ -165,8 +161,6 @@ proof fn replaces_whole_list<T: Exact>(
     selection.selects(at) or identical(edited[at], items[at])
   } by {
     chunk = holder(layout, at, layout.count())
-    prove identical(edited[at], after[chunk][at - layout.start(chunk)])
-    prove identical(items[at], before[chunk][at - layout.start(chunk)])
     if plan.parts.first_where(part => part.chunk == chunk) is some(part) {
       part_selects(layout, part, selection, values.size)
     }
@@ -182,6 +176,7 @@ spec fn holder(layout: Chunks, position: Int, count: Int) -> Int {
   if position >= layout.start(count - 1) { count - 1 } else { holder(layout, position, count - 1) }
 }
 
+// A splice's first `count` chunks hold what it makes of their items.
 proof fn splices_up_to<T: Exact>(
   layout: Chunks,
   plan: EditPlan,
@@ -222,9 +217,7 @@ proof fn splices_up_to<T: Exact>(
     )
   } else {
     unnamed_selects_none(layout, plan, selection, place, values.size, chunk)
-    prove selection.position(max(start - place, 0)) == max(start, place) or selection.count == 0
     prove max(start, place) >= min(end, place + selection.count)
-    prove identical(after[chunk], before[chunk])
   }
 }
 
@@ -265,12 +258,5 @@ proof fn part_is_run(
   claim if selection.count > 0 { place + part.offset == layout.start(part.chunk) + part.place }
 
   if selection.count == 0 { return }
-  (start, end) = (layout.start(part.chunk), part.offset + part.within.count)
-  prove start + part.within.position(0) == selection.position(part.offset)
-  prove part.within.count == 1
-    or start + part.within.position(1) == selection.position(part.offset + 1)
-  prove layout.holds(part.chunk, selection.position(part.offset))
-    and layout.holds(part.chunk, selection.position(end - 1))
   prove part.offset == 0 or not layout.holds(part.chunk, selection.position(part.offset - 1))
-  prove end == selection.count or not layout.holds(part.chunk, selection.position(end))
 }

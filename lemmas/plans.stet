@@ -43,12 +43,7 @@ proof fn some_piece_has(
   decreases count
 
   piece = pieces[count - 1]
-  if index < piece.offset {
-    some_piece_has(layout, pieces, selection, count - 1, index)
-  } else {
-    prove layout.start(piece.chunk) + piece.within.position(index - piece.offset)
-      == selection.position(index)
-  }
+  if index < piece.offset { some_piece_has(layout, pieces, selection, count - 1, index) }
 }
 
 // A selection has all of a list's positions exactly when it has as many as the list does.
@@ -56,25 +51,20 @@ proof fn selects_all(selection: Selection, length: Int) {
   require length >= 0, selection.lies_within(length)
   claim (selection.count == length) == every position in 0..length { selection.selects(position) }
 
-  if selection.count == 0 {
-    prove not selection.selects(0)
-    return
-  }
+  if selection.count == 0 { return }
 
   (first, last) = (selection.first, selection.position(selection.count - 1))
   prove first < length and last < length
   if selection.step.abs() == 1 {
+    // Adjacent positions fill the span between the two ends.
     prove every position in 0..length {
       selection.selects(position) == (min(first, last) <= position <= max(first, last))
     } by {
       prove selection.position((position - first) * selection.step) == position
     }
-
-    prove selection.count == length or not selection.selects(0) or not selection.selects(length - 1)
   } else {
     // A longer step skips the position next to the first.
-    prove selection.count < length
-    prove not selection.selects(first + selection.step.sign())
+    prove selection.count < length and not selection.selects(first + selection.step.sign())
   }
 }
 
@@ -101,7 +91,6 @@ proof fn forms_agree<T: Exact>(
     }
 
     only_range_selected(selection, before, place, end)
-    prove every at in place..end { selection.position(at - place) == at }
   }
 }
 
@@ -112,11 +101,6 @@ pub proof fn stand_in_is_enough<T: Exact>(part: Part, before: [T], values: [T], 
 
   if before.is_empty() { return }
   within = part.within
-  run = values[part.takes.first..part.takes.first + part.takes.count]
-  selects_all(within, before.size)
   prove within.position(0) < before.size and within.position(within.count - 1) < before.size
-  prove within.step.abs() == 1
-  prove within.first == if within.step > 0 { 0 } else { before.size - 1 }
   only_range_selected(within, before, 0, before.size)
-  forms_agree(within, part.place, before, run, after)
 }
