@@ -1,6 +1,6 @@
 // A program that uses the package. A fortnight's readings are stored in uneven chunks, and it
-// fetches some of them without joining the chunks.
-import slices { Chunks, Slice }
+// fetches and edits some of them without joining the chunks.
+import slices { ChunkedList, Chunks, Slice }
 
 fn main() {
   stored: List<List<Int>> = [[10, 11, 12, 13], [], [14, 15], [16], [17, 18, 19, 20, 21, 22, 23]]
@@ -27,4 +27,10 @@ fn main() {
   Console.print("with 0 in place of the first two: {answer}")
   Slice { step: 2 }.delete(edit answer)
   Console.print("with every other one deleted: {answer}")
+
+  var readings = ChunkedList(stored)
+  Slice { start: 3, stop: 6 }.assign_chunked(edit readings, [0, 1])
+  Slice { start: -5 }.delete_chunked(edit readings)
+  Console.print("edited in their chunks: {readings.chunks}")
+  Console.print("the last three: {Slice { start: -3 }.read_chunked(readings)}")
 }

@@ -14,5 +14,7 @@ test "the demo reads only the chunks that it needs" {
     "read: [23, 20, 17, 14, 11]",
     "with 0 in place of the first two: [0, 17, 14, 11]",
     "with every other one deleted: [17, 11]",
+    "edited in their chunks: [[10, 11, 12, 0], [], [1], [16], [17, 18]]",
+    "the last three: [16, 17, 18]",
   ]
 }
