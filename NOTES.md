@@ -19,6 +19,4 @@
 - Assigning through a Slice whose step is 1, and which selects nothing, inserts the values at its start.
 - If a Selection doesn't fit and is also given the wrong number of values, `assign` reports `OutOfRange`.
 - `negative_size` holds the chunk's number, counted from 0. If the total has overflowed before that chunk, `too_long` is reported instead.
-- Across chunks, values take the selected positions one for one, and positions left over are deleted. Values left over, and those of an insertion, join the chunk that holds the item just before them, or else the front of chunk 0, which is created if there are no chunks.
-- An edit across chunks that selects nothing and has no values has an empty plan, and creates no chunk.
-- An edit across chunks fails as it would on a plain list, with numbers about the whole list. It's also refused if the length afterward wouldn't fit in an Int. A negative number of values is the caller's bug.
+- If a Part is given a chunk of the wrong size and also the wrong number of values, it reports `chunk`. `update` reports `length` before `chunk`, and takes any plan whose length and named chunks' sizes are the layout's.
