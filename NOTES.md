@@ -11,7 +11,9 @@
 8. After any edit across chunks, by its plan or in memory, the chunks joined together equal what the same edit makes of the plain list, and the new layout has their true sizes.
 9. An edit's plan names each chunk that holds a selected item or gains an item, once, in the selection's order, and no other. The edit changes only those chunks, and one that's refused changes none.
 10. Chunks keep their numbers. None is removed, split or merged, and an item that stays never changes chunk.
-11. Only working out new sizes takes a pass over the chunks, so a read doesn't, and nor does an assignment that changes no size. No edit copies or visits the items of a chunk that its plan doesn't name.
+11. Only working out new sizes takes a pass over the chunks, so a read doesn't, and nor does an assignment that changes no size. No edit copies or visits the items of a chunk that its plan doesn't name, or, when several slices are deleted, of one that holds no selected item.
+12. Deleting several slices or selections removes just the items that any of them selects in the list as it was, whatever their order. An item that several select is deleted once, and given just one, the call leaves what deleting it alone does.
+13. After deleting several from a chunked list, the chunks joined together equal what the same call makes of the plain list. The call doesn't shift the list, or take a pass over the chunks, for each one.
 
 ## Other rules
 - A Selection of one position or none has a step of 1, and an empty one has a `first` of 0, whatever slice it came from.
@@ -20,3 +22,4 @@
 - If a Selection doesn't fit and is also given the wrong number of values, `assign` reports `OutOfRange`.
 - `negative_size` holds the chunk's number, counted from 0. If the total has overflowed before that chunk, `too_long` is reported instead.
 - If a Part is given a chunk of the wrong size and also the wrong number of values, it reports `chunk`. `update` reports `length` before `chunk`, and takes any plan whose length and named chunks' sizes are the layout's.
+- If several selections in one deletion don't fit, `OutOfRange` is about the first that was listed.
