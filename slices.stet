@@ -14,6 +14,7 @@ part lists
 part plans
 part carrying_out
 part chunked_list
+part deleting_many
 part lemmas/plans
 part lemmas/joining
 

@@ -1,7 +1,7 @@
 // A call that does far more work than it should still gives the right answer. So these inputs are
 // large enough that it would take billions of steps, and run past the test's limit.
 
-import slices { ChunkedList, Chunks, Slice }
+import slices { ChunkedList, Chunks, Selection, Slice }
 
 const most = Int.max_value()
 const long = 1_000_000
@@ -148,4 +148,32 @@ test "an edit doesn't copy or visit the chunks that it doesn't name" {
   }
 
   expect list.layout.sizes() == [long, 1, long] and list.chunks[1] == [1]
+}
+
+// `0:3`, `10:13`, `20:23` and so on.
+fn short_slices() -> List<Slice> {
+  List.filled_by(long / 10, i => Slice { start: 10 * i, stop: 10 * i + 3 })
+}
+
+test "deleting many short slices doesn't shift the list for each one" {
+  var items = List.filled_by(long, i => i)
+  slices = if each(true, false) { short_slices() } else { short_slices().reversed() }
+  if each(true, false) {
+    Slice.delete_many(slices, edit items)
+  } else {
+    Selection.delete_many(slices.map(slice => slice.resolve(long)), edit items)
+  }
+
+  expect items.size == 700_000 and items[..8] == [3, 4, 5, 6, 7, 8, 9, 13]
+  expect items.all(item => item % 10 >= 3) and items.is_sorted()
+}
+
+test "deleting several slices doesn't visit the items before them" {
+  var items = List.filled(long, 0)
+  for _ in 0..100_000 {
+    Slice.delete_many([Slice { start: -1 }, Slice { stop: 0 }, Slice { start: -3 }], edit items)
+    Slice.delete_many([], edit items)
+  }
+
+  expect items.size == long - 300_000
 }

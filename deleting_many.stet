@@ -1,0 +1,51 @@
+// Deletes several slices in one call. It marks every selected item before it moves any, so the
+// slices may overlap or interleave, and their order doesn't matter.
+
+part of slices
+
+// Removes each item that any of the slices selects in the list as it is now.
+pub fn Slice.delete_many<T>(slices: [Slice], edit items: List<T>) {
+  remove_many(resolve_each(slices, items.size), edit items)
+}
+
+// Removes each item that any of the selections has. If some don't fit, it fails as the first of
+// those would alone.
+pub fn Selection.delete_many<T>(selections: [Selection], edit items: List<T>) fails OutOfRange {
+  check_all_fit(selections, items.size)
+  remove_many(selections, edit items)
+}
+
+fn resolve_each(slices: [Slice], length: Length) -> List<Selection> {
+  slices.map(slice => slice.resolve(length))
+}
+
+fn check_all_fit(selections: [Selection], length: Length) fails OutOfRange {
+  for selection in selections { selection.check_fits(length) }
+}
+
+fn remove_many<T>(selections: [Selection], edit items: List<T>) {
+  var marks = Marks {}
+  for selection in selections { marks.add(selection, items.size) }
+  marks.remove_from(edit items)
+}
+
+// Which items of a list are to be deleted. The flags run backward from its last item to its lowest
+// marked one, so the items that won't move cost nothing.
+type Marks { from_end: List<Bool> = [] }
+
+// Marks the selected items of a list of this length.
+fn Marks.add(edit self, selection: Selection, length: Size) {
+  if selection.count == 0 { return }
+  @from_end.grow_to(length - selection.ascending().first, false)
+  for index in 0..selection.count { @from_end[length - 1 - selection.at(index)] = true }
+}
+
+// Takes one pass, in which swapping carries the marked items to the end, so none is copied.
+fn Marks.remove_from<T>(self, edit items: List<T>) {
+  var removed = 0
+  for at in items.size - @from_end.size..items.size {
+    if @from_end[items.size - 1 - at] { removed += 1 } else { items.swap(at - removed, at) }
+  }
+
+  items.truncate(items.size - removed)
+}

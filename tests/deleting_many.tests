@@ -1,0 +1,83 @@
+import slices { OutOfRange, Selection, Slice }
+import ./model { SmallLength, SmallSlice, left_by, slices_within }
+
+fn ten() -> List<Int> { [10, 11, 12, 13, 14, 15, 16, 17, 18, 19] }
+
+fn range(start: Int, stop: Int, step: Int = 1) -> Slice { Slice { start, stop, step } }
+
+// Deletes the slices, and also the selections that they resolve to, and returns what both leave.
+fn deleted<T: Copy + Equal>(items: [T], slices: [Slice]) -> List<T> {
+  var by_slices = copy items, by_selections = copy items
+  Slice.delete_many(slices, edit by_slices)
+  Selection.delete_many(slices.map(slice => slice.resolve(items.size)), edit by_selections)
+  expect by_slices == by_selections
+  by_slices
+}
+
+fn of_ten(slices: [Slice]) -> List<Int> { deleted(ten(), slices) }
+
+test of_ten {
+  [Slice { stop: 2 }, range(4, 6)]      => [12, 13, 16, 17, 18, 19]
+  [range(4, 6), Slice { stop: 2 }]      => [12, 13, 16, 17, 18, 19]
+  [Slice { start: -3 }, range(0, 5, 2)] => [11, 13, 15, 16]
+  [Slice { start: 2, step: -1 }, range(9, 5, -2)] => [13, 14, 15, 16, 18]
+  []                                    => ten()
+  [range(3, 3), Slice { start: 99 }]    => ten()
+  [range(3, 3), Slice { start: -1 }, Slice { start: 99 }] => [10, 11, 12, 13, 14, 15, 16, 17, 18]
+}
+
+test "an item that several slices select is deleted once" {
+  expect of_ten([range(2, 5), range(4, 7)]) == [10, 11, 17, 18, 19]
+  expect of_ten([range(1, 9), range(3, 4)]) == [10, 19]
+  expect of_ten([range(2, 5), range(2, 5), range(4, 1, -1)]) == [10, 11, 15, 16, 17, 18, 19]
+  expect of_ten([Slice { step: 2 }, Slice { step: -3 }]) == [11, 15, 17]
+  expect of_ten([Slice {}, Slice {}]) == []
+}
+
+test "one slice leaves what deleting it alone does" {
+  for slice in slices_within(6) {
+    var items = ten()[..5].list()
+    slice.delete(edit items)
+    expect deleted(ten()[..5], [slice]) == items
+  }
+}
+
+test "small slices leave what the plain version does" (length: SmallLength, small: [SmallSlice]) {
+  slices = small.map(each => each.slice())
+  expect deleted(List.filled_by(length, i => i), slices) == left_by(slices, length)
+}
+
+test "any slices leave what the plain version does" (items: [Text], slices: [Slice]) {
+  expect deleted(items, slices) == left_by(slices, items.size).map(position => items[position])
+}
+
+test "the first selection that doesn't fit is reported, and nothing is deleted" {
+  var items = ten()
+  (fitting, near, far) = (range(0, 2).resolve(10), range(8, 12).resolve(12), Slice {}.resolve(50))
+  expect Selection.delete_many([near], edit items) fails OutOfRange { position: 11, length: 10 }
+  expect Selection.delete_many([fitting, near, far], edit items) fails OutOfRange {
+    position: 11,
+    length: 10,
+  }
+
+  expect Selection.delete_many([fitting, far.reversed(), near], edit items) fails OutOfRange {
+    position: 49,
+    length: 10,
+  }
+
+  expect items == ten()
+}
+
+unique type Ticket { number: Int }
+
+test "items that can't be copied can be deleted" {
+  var tickets = List.filled_by(6, number => Ticket { number })
+  Slice.delete_many([Slice { step: -3 }, Slice { stop: 1 }], edit tickets)
+  Selection.delete_many([range(1, 2).resolve(3)], edit tickets)
+  expect tickets.map(ticket => ticket.number) == [1, 4]
+}
+
+test "items may be borrowed" {
+  text = "one two three four".upper_ascii()
+  expect deleted(text.words().list(), [range(0, 1), range(2, 3)]).join(" ") == "TWO FOUR"
+}
