@@ -15,6 +15,18 @@ pub fn Selection.delete_many<T>(selections: [Selection], edit items: List<T>) fa
   remove_many(selections, edit items)
 }
 
+// Works as `delete_many` does on a plain list. The items that stay keep their chunks.
+pub fn Slice.delete_many_chunked<T>(slices: [Slice], edit list: ChunkedList<T>) {
+  list.remove_many(resolve_each(slices, list.length()))
+}
+
+// Works as `delete_many` does on a plain list. The items that stay keep their chunks.
+pub fn Selection.delete_many_chunked<T>(selections: [Selection], edit list: ChunkedList<T>)
+    fails OutOfRange {
+  check_all_fit(selections, list.length())
+  list.remove_many(selections)
+}
+
 fn resolve_each(slices: [Slice], length: Length) -> List<Selection> {
   slices.map(slice => slice.resolve(length))
 }
@@ -29,12 +41,37 @@ fn remove_many<T>(selections: [Selection], edit items: List<T>) {
   marks.remove_from(edit items)
 }
 
+fn ChunkedList.remove_many(edit self, selections: [Selection]) {
+  by_chunk = @layout.marks(selections)
+  lowest = by_chunk.keys().min() else return
+  for chunk, marks in by_chunk { marks.remove_from(edit @chunks[chunk]) }
+  @layout.measure(@chunks, lowest)
+}
+
+// Returns the marks for each chunk that holds a selected item, by the chunk's number.
+fn Chunks.marks(self, selections: [Selection]) -> Map<Int, Marks> {
+  var by_chunk = Map<Int, Marks>()
+  for selection in selections {
+    for piece in @split(selection) {
+      size = @starts[piece.chunk + 1] - @starts[piece.chunk]
+      by_chunk.get_or_insert(piece.chunk, Marks {}).add(piece.within, size)
+    }
+  }
+
+  by_chunk
+}
+
+// Gives the chunks from `lowest` on the sizes that they have now, in one pass.
+fn Chunks.measure<T>(edit self, chunks: [List<T>], lowest: Int) {
+  for chunk in lowest..chunks.size { @starts[chunk + 1] = @starts[chunk] + chunks[chunk].size }
+}
+
 // Which items of a list are to be deleted. The flags run backward from its last item to its lowest
 // marked one, so the items that won't move cost nothing.
 type Marks { from_end: List<Bool> = [] }
 
 // Marks the selected items of a list of this length.
-fn Marks.add(edit self, selection: Selection, length: Size) {
+fn Marks.add(edit self, selection: Selection, length: Length) {
   if selection.count == 0 { return }
   @from_end.grow_to(length - selection.ascending().first, false)
   for index in 0..selection.count { @from_end[length - 1 - selection.at(index)] = true }

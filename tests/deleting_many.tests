@@ -1,4 +1,5 @@
-import slices { OutOfRange, Selection, Slice }
+import slices { ChunkedList, OutOfRange, Selection, Slice }
+import ./edit_model { labeled, small_layouts }
 import ./model { SmallLength, SmallSlice, left_by, slices_within }
 
 fn ten() -> List<Int> { [10, 11, 12, 13, 14, 15, 16, 17, 18, 19] }
@@ -80,4 +81,82 @@ test "items that can't be copied can be deleted" {
 test "items may be borrowed" {
   text = "one two three four".upper_ascii()
   expect deleted(text.words().list(), [range(0, 1), range(2, 3)]).join(" ") == "TWO FOUR"
+}
+
+fn five_chunks() -> List<List<Int>> { [[10, 11, 12], [], [13], [14, 15], [16, 17]] }
+
+// Deletes from chunks by slices and by selections, and returns the chunks that both leave. Joined
+// together, they have to be what the plain list's call leaves.
+fn deleted_in_chunks<T: Copy + Equal>(chunks: [List<T>], slices: [Slice]) -> List<List<T>> {
+  var list = ChunkedList(copy chunks), other = ChunkedList(copy chunks)
+  Slice.delete_many_chunked(slices, edit list)
+  Selection.delete_many_chunked(slices.map(slice => slice.resolve(other.length())), edit other)
+  expect list.chunks == other.chunks and list.layout.sizes() == other.layout.sizes()
+  expect list.layout.sizes() == list.chunks.map(chunk => Int(chunk.size))
+  expect list.chunks.flatten() == deleted(chunks.flatten(), slices)
+  list.into_chunks()
+}
+
+test "the layout and a later read follow a deletion from chunks" {
+  var list = ChunkedList(five_chunks())
+  Slice.delete_many_chunked([Slice { start: -1 }, Slice { stop: 1 }, range(2, 4)], edit list)
+  expect list.chunks == [[11], [], [], [14, 15], [16]]
+  expect list.layout.sizes() == [1, 0, 0, 2, 1]
+  expect Slice { step: -1 }.read_chunked(list) == [16, 15, 14, 11]
+}
+
+test "slices may overlap across chunks, or select nothing" {
+  expect deleted_in_chunks(five_chunks(), [range(3, 7), range(1, 5)]) == [[10], [], [], [], [17]]
+  expect deleted_in_chunks(five_chunks(), []) == five_chunks()
+  expect deleted_in_chunks(five_chunks(), [range(3, 3), Slice { start: 99 }]) == five_chunks()
+  expect deleted_in_chunks<Int>([], [Slice {}]) == []
+}
+
+test "one slice leaves the chunks that deleting it alone does" {
+  for sizes in small_layouts {
+    for slice in slices_within(4) {
+      var list = ChunkedList(labeled(sizes))
+      slice.delete_chunked(edit list)
+      expect deleted_in_chunks(labeled(sizes), [slice]) == list.chunks
+    }
+  }
+}
+
+type SmallSize = Int where 0 <= it <= 6
+
+test "the items that stay keep their chunks" (drawn: [SmallSize], small: [SmallSlice]) {
+  (sizes, slices) = (drawn.map(size => Int(size)), small.map(each => each.slice()))
+  left = left_by(slices, sizes.sum())
+  expect deleted_in_chunks(labeled(sizes), slices)
+    == labeled(sizes).map(chunk => chunk.filter(label => label is :item(at) and left.has(at)))
+}
+
+test "the first selection that doesn't fit the chunks is reported, and none changes" {
+  var list = ChunkedList(five_chunks())
+  (fitting, near, far) = (range(0, 2).resolve(8), range(6, 9).resolve(9), Slice {}.resolve(50))
+  expect Selection.delete_many_chunked([fitting, near, far], edit list) fails OutOfRange {
+    position: 8,
+    length: 8,
+  }
+
+  expect Selection.delete_many_chunked([fitting, far, near], edit list) fails OutOfRange {
+    position: 49,
+    length: 8,
+  }
+
+  expect list.chunks == five_chunks() and list.layout.sizes() == [3, 0, 1, 2, 2]
+}
+
+test "chunks may hold items that can't be copied, or are borrowed" {
+  var list = ChunkedList(List.filled_by(2, chunk => List.filled_by(3, i => Ticket {
+    number: 3 * chunk + i,
+  })))
+
+  Slice.delete_many_chunked([Slice { step: -3 }, Slice { stop: 1 }], edit list)
+  Selection.delete_many_chunked([range(1, 2).resolve(3)], edit list)
+  expect list.into_chunks().map(chunk => chunk.map(ticket => ticket.number)) == [[1], [4]]
+
+  text = "one two,three four".upper_ascii()
+  words = text.split(',').map(half => half.words().list())
+  expect deleted_in_chunks(words, [range(0, 1), range(2, 3)]).flatten().join(" ") == "TWO FOUR"
 }

@@ -177,3 +177,42 @@ test "deleting several slices doesn't visit the items before them" {
 
   expect items.size == long - 300_000
 }
+
+test "deleting many short slices doesn't take a pass over the chunks for each one" {
+  // In the second layout, a pass over a chunk's items for each slice would be too slow.
+  size = each(4, long)
+  var list = ChunkedList(List.filled_by(long / size, chunk => {
+    List.filled_by(size, i => size * chunk + i)
+  }))
+
+  if each(true, false) {
+    Slice.delete_many_chunked(short_slices(), edit list)
+  } else {
+    Selection.delete_many_chunked(short_slices().map(slice => slice.resolve(long)), edit list)
+  }
+
+  items = list.chunks.flatten()
+  expect list.length() == 700_000 and items.size == 700_000
+  expect items[..8] == [3, 4, 5, 6, 7, 8, 9, 13]
+  expect items.all(item => item % 10 >= 3) and items.is_sorted()
+}
+
+test "deleting several slices doesn't visit a chunk that lies between them" {
+  var list = ChunkedList([List.filled(long, 0), List.filled(long, 1), List.filled(long, 2)])
+  for done in 0..100_000 {
+    ends = [Slice { start: long - done - 1, stop: long - done }, Slice { start: -1 }]
+    Slice.delete_many_chunked(ends, edit list)
+  }
+
+  expect list.layout.sizes() == [long - 100_000, long, long - 100_000]
+}
+
+test "several slices that select nothing take no pass over the chunks" {
+  var list = ChunkedList(List.filled_by(long, _ => List.filled(1, 0)))
+  for _ in 0..50_000 {
+    Slice.delete_many_chunked([], edit list)
+    Slice.delete_many_chunked([Slice { stop: 0 }, Slice { start: long }], edit list)
+  }
+
+  expect list.length() == long
+}
