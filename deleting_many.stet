@@ -37,7 +37,7 @@ fn check_all_fit(selections: [Selection], length: Length) fails OutOfRange {
 
 fn remove_many<T>(selections: [Selection], edit items: List<T>) {
   var marks = Marks {}
-  for selection in selections { marks.add(selection, items.size) }
+  for selection in merged(selections) { marks.add(selection, items.size) }
   marks.remove_from(edit items)
 }
 
@@ -51,7 +51,7 @@ fn ChunkedList.remove_many(edit self, selections: [Selection]) {
 // Returns the marks for each chunk that holds a selected item, by the chunk's number.
 fn Chunks.marks(self, selections: [Selection]) -> Map<Int, Marks> {
   var by_chunk = Map<Int, Marks>()
-  for selection in selections {
+  for selection in merged(selections) {
     for piece in @split(selection) {
       size = @starts[piece.chunk + 1] - @starts[piece.chunk]
       by_chunk.get_or_insert(piece.chunk, Marks {}).add(piece.within, size)
@@ -66,13 +66,36 @@ fn Chunks.measure<T>(edit self, chunks: [List<T>], lowest: Int) {
   for chunk in lowest..chunks.size { @starts[chunk + 1] = @starts[chunk] + chunks[chunk].size }
 }
 
+// Returns selections that have the same positions between them, and aren't empty. Those with the
+// same stride that overlap become one, or each would be walked through, however many there were.
+fn merged(selections: [Selection]) -> List<Selection> {
+  var sorted = selections.filter(each => each.count > 0).map(each => each.ascending())
+  sorted.sort_by(each => (each.step, each.first % each.step, each.first))
+  var runs = List<Selection>()
+  for next in sorted {
+    if runs.last()?.extended_by(next) is some(both) {
+      runs[runs.size - 1] = both
+    } else {
+      runs.push(next)
+    }
+  }
+
+  runs
+}
+
+// Returns the positions of both, if `next` begins at one of these and has the same step.
+fn Selection.extended_by(self, next: Selection) -> Selection? {
+  if next.step != @step { return none }
+  index = try @find(next.first)
+  Selection.of(@first, @step, max(@count, index + next.count))
+}
+
 // Which items of a list are to be deleted. The flags run backward from its last item to its lowest
 // marked one, so the items that won't move cost nothing.
 type Marks { from_end: List<Bool> = [] }
 
-// Marks the selected items of a list of this length.
+// Marks the selected items of a list of this length. There has to be at least one.
 fn Marks.add(edit self, selection: Selection, length: Length) {
-  if selection.count == 0 { return }
   @from_end.grow_to(length - selection.ascending().first, false)
   for index in 0..selection.count { @from_end[length - 1 - selection.at(index)] = true }
 }

@@ -62,6 +62,19 @@ fn main() {
     list.length()
   })
 
+  short = List.filled_by(100_000, i => Slice { start: 10 * i, stop: 10 * i + 3 })
+  var million = List.filled_by(1_000_000, i => i)
+  var fours = ChunkedList(million.chunks(4).map(chunk => copy chunk))
+  timed("delete 100,000 short slices", () => {
+    Slice.delete_many(short, edit million)
+    million.size
+  })
+
+  timed("delete 100,000 short slices in chunks", () => {
+    Slice.delete_many_chunked(short, edit fours)
+    fours.length()
+  })
+
   timed("intersect pairs of large strides", () => {
     var total = 0
     for i in 0..pair_count {

@@ -216,3 +216,20 @@ test "several slices that select nothing take no pass over the chunks" {
 
   expect list.length() == long
 }
+
+test "long slices that overlap aren't each walked through" {
+  // Together they select the first half, and every position that isn't a multiple of 3.
+  slices = List.filled_by(50_000, i => i).flat_map(i => [
+    Slice { stop: long / 2 - i },
+    Slice { stop: 0 },
+    Slice { start: 3 * i + 1, step: 3 },
+    Slice { start: long - 2 - 3 * i, step: -3 },
+  ])
+
+  var items = List.filled_by(long, i => i)
+  var list = ChunkedList(items.chunks(4).map(chunk => copy chunk))
+  expected = items.filter(item => item >= long / 2 and item % 3 == 0)
+  Slice.delete_many(slices, edit items)
+  Slice.delete_many_chunked(slices, edit list)
+  expect items == expected and list.chunks.flatten() == expected
+}
