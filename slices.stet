@@ -17,6 +17,7 @@ part chunked_list
 part deleting_many
 part lemmas/plans
 part lemmas/joining
+part lemmas/marks
 
 // A number of items. They needn't be in memory, so this goes further than a Size does.
 pub type Length = Int where it >= 0

@@ -1,0 +1,110 @@
+// Shows that removing the marked items deletes what the selections select.
+
+part of slices
+
+proof fn none_marked_before<T: Exact>(marks: Marks, items: [T], end: Int) {
+  require 0 <= end <= items.size - marks.from_end.size
+  claim identical(marks.unmarked(items.size, items[..end]), items[..end])
+  decreases end
+
+  if end > 0 { none_marked_before(marks, items, end - 1) }
+}
+
+// If just the selected items are marked, the unmarked ones are what the selections leave.
+proof fn marks_agree<T: Exact>(
+  marks: Marks,
+  length: Int,
+  selections: [Selection],
+  start: Int,
+  front: [T],
+) {
+  require every at in 0..front.size { marks.has(length, at) == any_selects(selections, start + at) }
+  claim identical(marks.unmarked(length, front), left_by(selections, start, front))
+  decreases front.size
+
+  if front.size > 0 {
+    marks_agree(marks, length, selections, start, front[..front.size - 1])
+  }
+}
+
+proof fn none_selected<T: Exact>(selections: [Selection], start: Int, items: [T]) {
+  require every at in 0..items.size { not any_selects(selections, start + at) }
+  claim identical(left_by(selections, start, items), items)
+  decreases items.size
+
+  if items.size > 0 { none_selected(selections, start, items[..items.size - 1]) }
+}
+
+spec fn some_piece_selects(pieces: [Piece], chunk: Int, at: Int) -> Bool {
+  any piece in pieces { piece.chunk == chunk and piece.within.selects(at) }
+}
+
+// A read's pieces have just the selected positions of each chunk.
+proof fn pieces_select(layout: Chunks, pieces: [Piece], selection: Selection) {
+  require every piece in pieces { layout.is_part(piece, selection) }
+  require fills(pieces, selection.count)
+  claim every chunk in 0..layout.count() {
+    every at in 0..layout.size(chunk) {
+      some_piece_selects(pieces, chunk, at) == selection.selects(layout.start(chunk) + at)
+    }
+  }
+
+  prove every index in 0..selection.count {
+    any piece in pieces {
+      layout.holds(piece.chunk, selection.position(index))
+        and piece.within.selects(selection.position(index) - layout.start(piece.chunk))
+    }
+  } by {
+    some_piece_has(layout, pieces, selection, pieces.size, index)
+    if pieces.first_where(piece => piece.offset <= index < piece.offset + piece.within.count)
+        is some(piece) {
+      prove layout.start(piece.chunk) + piece.within.position(index - piece.offset)
+        == selection.position(index)
+    }
+  }
+}
+
+// The first `count` chunks, joined together, hold what the selections leave of their items.
+proof fn leaves_up_to<T: Exact>(
+  layout: Chunks,
+  selections: [Selection],
+  before: [List<T>],
+  after: [List<T>],
+  count: Int,
+) {
+  require layout.describes(before),
+    layout.leaves(selections, before, after),
+    0 <= count <= before.size
+  claim identical(joined(after[..count]), left_by(selections, 0, joined(before[..count])))
+  decreases count
+
+  if count == 0 { return }
+  chunk = count - 1
+  leaves_up_to(layout, selections, before, after, chunk)
+  ranges_up_to(layout, before, chunk)
+  left_by_joins(selections, joined(before[..chunk]), before[chunk])
+}
+
+proof fn left_by_joins<T: Exact>(selections: [Selection], front: [T], back: [T]) {
+  claim identical(
+    left_by(selections, 0, front + back),
+    left_by(selections, 0, front) + left_by(selections, front.size, back),
+  )
+  decreases back.size
+
+  if back.size > 0 { left_by_joins(selections, front, back[..back.size - 1]) }
+}
+
+// Selections fit a list if they have the same positions as others that do.
+proof fn runs_fit(selections: [Selection], runs: [Selection], length: Int) {
+  require all_lie_within(selections, length)
+  require every position: Int {
+    any_selects(runs, position) == any_selects(selections, position)
+  }
+
+  claim all_lie_within(runs, length)
+
+  prove every run in runs {
+    every i in 0..run.count { any_selects(runs, run.position(i)) }
+  }
+}
