@@ -2,8 +2,8 @@
 // it.
 
 import ./slices {
-  ChunkedList, Chunks, EditPlan, Selection, Slice, joined, plan_edits_whole_list,
-  stand_in_is_enough, turn,
+  ChunkedList, Chunks, EditPlan, Selection, Slice, joined, keeps_unselected, one_is_alone,
+  plan_edits_whole_list, stand_in_is_enough, turn,
 }
 
 // Applying a composed slice equals applying its two parts in turn.
@@ -129,4 +129,62 @@ pub spec fn is_order(order: [Int], count: Int) -> Bool {
     and every j in 0..order.size {
       every i in 0..j { order[i] != order[j] }
     }
+}
+
+// Given just one slice or selection, deleting several leaves what deleting it alone does.
+pub fn deleting_one_of_many(
+  edit many: List<Int>,
+  edit alone: List<Int>,
+  is_slice: Bool,
+  slice: Slice,
+  selection: Selection,
+) {
+  proved require many == alone
+  claim many == alone
+
+  if is_slice {
+    proof one_is_alone([slice].map(each => each.resolve(many.size)), many)
+    Slice.delete_many([slice], edit many)
+    slice.delete(edit alone)
+  } else {
+    proof one_is_alone([selection], many)
+    Selection.delete_many([selection], edit many) catch _ {}
+    selection.delete(edit alone) catch _ {}
+  }
+}
+
+// A chunked list that holds a plain list's items still does after several slices or selections are
+// deleted from both, even if that's refused.
+pub fn deleting_many_follows_plain_list(
+  edit list: ChunkedList<Int>,
+  edit plain: List<Int>,
+  is_slice: Bool,
+  slices: [Slice],
+  selections: [Selection],
+) {
+  proved require joined(list.chunks) == plain
+  claim joined(list.chunks) == plain
+
+  if is_slice {
+    Slice.delete_many_chunked(slices, edit list)
+    Slice.delete_many(slices, edit plain)
+  } else {
+    Selection.delete_many_chunked(selections, edit list) catch _ {}
+    Selection.delete_many(selections, edit plain) catch _ {}
+  }
+}
+
+// However the slices overlap, no item is lost that none of them asked for, and nothing is left but
+// such items.
+pub fn deleting_many_spares_the_rest(edit items: List<Int>, slices: [Slice]) {
+  spec before = old items
+
+  claim every item: Int {
+    items.has(item) == any at in 0..before.size {
+      before[at] == item and every slice in slices { not slice.resolve(before.size).selects(at) }
+    }
+  }
+
+  proof keeps_unselected(slices.map(slice => slice.resolve(items.size)), items)
+  Slice.delete_many(slices, edit items)
 }

@@ -108,3 +108,24 @@ proof fn runs_fit(selections: [Selection], runs: [Selection], length: Int) {
     every i in 0..run.count { any_selects(runs, run.position(i)) }
   }
 }
+
+// A list of one selection leaves what that selection does.
+pub proof fn one_is_alone<T: Exact>(selections: [Selection], items: [T]) {
+  require selections.size == 1
+  claim identical(left_by(selections, 0, items), selections[0].unselected(items))
+  decreases items.size
+
+  if items.size > 0 { one_is_alone(selections, items[..items.size - 1]) }
+}
+
+// A number is left exactly if it was at some position that isn't selected.
+pub proof fn keeps_unselected(selections: [Selection], items: [Int]) {
+  claim every item: Int {
+    left_by(selections, 0, items).has(item)
+      == any at in 0..items.size { items[at] == item and not any_selects(selections, at) }
+  }
+
+  decreases items.size
+
+  if items.size > 0 { keeps_unselected(selections, items[..items.size - 1]) }
+}
