@@ -15,7 +15,7 @@ must not panic
 must terminate
 
 import io
-import local/slices { ChunkedList, Chunks, Slice }
+import local/slices { ChunkedList, Chunks, Selection, Slice }
 
 unique type Ticket { number: Int }
 data Tagged { tags: Map<Text, F64> }
@@ -25,6 +25,15 @@ fn deleted<T>(take front: List<T>, take back: List<T>) -> List<List<T>> {
   var list = ChunkedList([front, back])
   Slice { step: -3 }.delete_chunked(edit list)
   Slice { stop: 1 }.resolve(list.length()).delete_chunked(edit list)
+  list.into_chunks()
+}
+
+fn deleted_many<T>(take front: List<T>, take back: List<T>) -> List<List<T>> {
+  Slice.delete_many([Slice { stop: 1 }, Slice { step: 9 }], edit front)
+  Selection.delete_many([Slice { start: -1 }.resolve(back.size)], edit back)
+  var list = ChunkedList([front, back])
+  Slice.delete_many_chunked([Slice { start: -1 }, Slice { stop: 1 }], edit list)
+  Selection.delete_many_chunked([Slice { start: 2, stop: 3 }.resolve(list.length())], edit list)
   list.into_chunks()
 }
 
@@ -52,6 +61,11 @@ fn main() {
   Console.print(assigned(words).join(" "))
   Console.print("{assigned<F64>([1.5, 2.5])} {assigned<Int?>([1, none]).map(n => n else 0)}")
   Console.print("{assigned([Tagged { tags: Map.of_pairs([("a", 0.5)]) }]).size}")
+  Console.print("{deleted_many(tickets(0), tickets(4)).flat_map(chunk => chunk.map(t => t.number))}")
+  Console.print(deleted_many(words, words).map(chunk => chunk.join(" ")).join(","))
+  Console.print("{deleted_many<F64>([1.5, 2.5, 3.5], [4.5, 5.5])}")
+  Console.print("{deleted_many<Int?>([1, 2, none], [3, 4]).map(chunk => chunk.map(n => n else 0))}")
+  Console.print("{deleted_many([Tagged { tags: Map.of_pairs([("a", 0.5)]) }], []).size}")
 }
 END
 
@@ -63,4 +77,9 @@ diff - printed <<'END'
 c c b a a
 [2.5, 2.5, 1.5, 1.5] [0, 0, 1, 1]
 3
+[2, 3, 5]
+c,a
+[[3.5], []]
+[[0], []]
+2
 END

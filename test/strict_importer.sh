@@ -77,6 +77,15 @@ fn edited_in_memory<T: Copy>(items: [T], slice: Slice, selection: Selection) -> 
   chunked_list.into_chunks().flat_map(chunk => chunk)
 }
 
+fn without_many<T: Copy>(take items: List<T>, slices: [Slice], selections: [Selection]) -> List<T> {
+  var chunked_list = ChunkedList.new([copy items, [], copy items])
+  Selection.delete_many_chunked(selections, edit chunked_list)
+  Slice.delete_many_chunked(slices, edit chunked_list)
+  Selection.delete_many(selections, edit items)
+  Slice.delete_many(slices, edit items)
+  items + chunked_list.into_chunks().flat_map(chunk => chunk)
+}
+
 fn print_failures(selection: Selection) {
   var items: List<Int> = [1, 2, 3, 4]
   _ = selection.read(items[..1]) catch failure { Console.print("{failure}") }
@@ -105,6 +114,10 @@ fn main() {
   Console.print("{edited_in_memory<Int>([1, 2, 3, 4, 5], middle, selection)}")
   Console.print(edited_in_memory<Text>(["a", "b", "c", "d", "e"], middle, selection).join(" "))
   Console.print(edited_in_memory<u8>(bytes, middle, selection).utf8_lossy())
+  (slices, selections) = ([thirds, middle], [selection, selection.reversed()])
+  Console.print("{without_many<Int>([1, 2, 3, 4, 5], slices, selections)}")
+  Console.print(without_many<Text>(["a", "b", "c", "d", "e"], slices, selections).join(" "))
+  Console.print(without_many<u8>(bytes, slices, selections).utf8_lossy())
   print_failures(selection)
 }
 END
@@ -140,6 +153,9 @@ a c a b d e
 a c a b d e
 6 0
 acabde
+[1, 3, 1, 5, 1, 4]
+a c a e a d
+acaead
 position 3 is selected, but the length is 1
 each position needs one value: 2 selected, 0 given
 chunk 0 has a negative size
