@@ -70,7 +70,6 @@ fn remove_many<T>(selections: [Selection], edit items: List<T>) {
   proof runs_fit(selections, runs, items.size)
   var marks = Marks {}
   for done, run in runs {
-    invariant marks.from_end.size <= items.size
     invariant every at in 0..items.size {
       marks.has(items.size, at) == any_selects(runs[..done], at)
     }
@@ -91,7 +90,7 @@ fn ChunkedList.remove_many(edit self, selections: [Selection]) {
 
   by_chunk = @layout.marks(selections)
   for chunk, marks in by_chunk {
-    invariant @chunks.size == before.chunks.size
+    // The chunks that are done have lost their marked items, and the others are as they were.
     invariant every i, items in before.chunks {
       if by_chunk.has(i) and not _rest.has(i) {
         identical(@chunks[i], by_chunk[i].unmarked(items.size, items))
@@ -132,7 +131,6 @@ fn Chunks.marks(self, selections: [Selection]) -> Map<Int, Marks> {
   proof runs_fit(selections, runs, @start(@count()))
   var by_chunk = Map<Int, Marks>()
   for done, run in runs {
-    invariant @can_hold(by_chunk)
     invariant every chunk in 0..@count() {
       every at in 0..@size(chunk) {
         @is_marked(by_chunk, chunk, at) == any_selects(runs[..done], @start(chunk) + at)
@@ -183,11 +181,8 @@ fn Chunks.measure<T>(edit self, chunks: [List<T>], lowest: Int) {
 
   spec before = @starts
   for chunk in lowest..chunks.size {
+    // No chunk starts later than it did, so no sum overflows.
     invariant @starts.size == before.size and @starts[0] == 0 and @starts[chunk] <= before[chunk]
-    invariant every i in 0..chunk { @starts[i + 1] - @starts[i] == chunks[i].size }
-    invariant every j in 0..=chunk {
-      every i in 0..j { @starts[i] <= @starts[j] }
-    }
 
     @starts[chunk + 1] = @starts[chunk] + chunks[chunk].size
   }
@@ -202,10 +197,11 @@ fn merged(selections: [Selection]) -> List<Selection> {
   }
 
   var sorted = selections.filter(each => each.count > 0).map(each => each.ascending())
+
+  // This order makes neighbors of those that can be joined.
   sorted.sort_by(each => (each.step, each.first % each.step, each.first))
   var runs = List<Selection>()
   for done, next in sorted {
-    invariant every run in runs { run.count > 0 and run.step > 0 }
     invariant every position: Int {
       any_selects(runs, position) == any_selects(sorted[..done], position)
     }
@@ -261,6 +257,7 @@ fn Marks.remove_from<T>(self, edit items: List<T>) {
   proof none_marked_before(self, items, items.size - @from_end.size)
   var removed = 0
   for at in items.size - @from_end.size..items.size {
+    // The items that stay are gathered at the front, and those from `at` on haven't moved.
     invariant items.size == old items.size and 0 <= removed <= at
     invariant identical(items[..at - removed], @unmarked(items.size, (old items)[..at]))
     invariant every i in at..items.size { identical(items[i], (old items)[i]) }
@@ -271,6 +268,7 @@ fn Marks.remove_from<T>(self, edit items: List<T>) {
   items.truncate(items.size - removed)
 }
 
+// Whether at least one of the selections has this position.
 pub spec fn any_selects(selections: [Selection], position: Int) -> Bool {
   any selection in selections { selection.selects(position) }
 }

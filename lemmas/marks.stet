@@ -56,11 +56,6 @@ proof fn pieces_select(layout: Chunks, pieces: [Piece], selection: Selection) {
     }
   } by {
     some_piece_has(layout, pieces, selection, pieces.size, index)
-    if pieces.first_where(piece => piece.offset <= index < piece.offset + piece.within.count)
-        is some(piece) {
-      prove layout.start(piece.chunk) + piece.within.position(index - piece.offset)
-        == selection.position(index)
-    }
   }
 }
 
