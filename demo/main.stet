@@ -33,4 +33,9 @@ fn main() {
   Slice { start: -5 }.delete_chunked(edit readings)
   Console.print("edited in their chunks: {readings.chunks}")
   Console.print("the last three: {Slice { start: -3 }.read_chunked(readings)}")
+
+  ends = [Slice { stop: 1 }, Slice { start: -1 }]
+  Slice.delete_many(ends, edit answer)
+  Slice.delete_many_chunked(ends, edit readings)
+  Console.print("with both ends deleted: {answer} and {readings.chunks}")
 }

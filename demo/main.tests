@@ -16,5 +16,6 @@ test "the demo reads only the chunks that it needs" {
     "with every other one deleted: [17, 11]",
     "edited in their chunks: [[10, 11, 12, 0], [], [1], [16], [17, 18]]",
     "the last three: [16, 17, 18]",
+    "with both ends deleted: [] and [[11, 12, 0], [], [1], [16], [17]]",
   ]
 }
