@@ -22,4 +22,3 @@
 - If a Selection doesn't fit and is also given the wrong number of values, `assign` reports `OutOfRange`.
 - `negative_size` holds the chunk's number, counted from 0. If the total has overflowed before that chunk, `too_long` is reported instead.
 - If a Part is given a chunk of the wrong size and also the wrong number of values, it reports `chunk`. `update` reports `length` before `chunk`, and takes any plan whose length and named chunks' sizes are the layout's.
-- If several selections in one deletion don't fit, `OutOfRange` is about the first that was listed.
