@@ -86,6 +86,15 @@ fn without_many<T: Copy>(take items: List<T>, slices: [Slice], selections: [Sele
   items + chunked_list.into_chunks().flat_map(chunk => chunk)
 }
 
+// The prover can't compare lists of items that hold a named function. So a call on these is only
+// released if it needs no claim about which items a list has. Don't store a function with an
+// argument here, as in `add(_, 1)`, since that makes the prover able to compare them.
+type Column { cell: fn(Int) -> Int }
+
+fn same(n: Int) -> Int { n }
+fn half(n: Int) -> Int { n / 2 }
+fn cells(columns: [Column]) -> List<Int> { columns.map(column => column.cell(8)) }
+
 fn print_failures(selection: Selection) {
   var items: List<Int> = [1, 2, 3, 4]
   _ = selection.read(items[..1]) catch failure { Console.print("{failure}") }
@@ -118,6 +127,11 @@ fn main() {
   Console.print("{without_many<Int>([1, 2, 3, 4, 5], slices, selections)}")
   Console.print(without_many<Text>(["a", "b", "c", "d", "e"], slices, selections).join(" "))
   Console.print(without_many<u8>(bytes, slices, selections).utf8_lossy())
+  columns = List.filled_by(5, i => Column { cell: if i < 2 { same } else { half } })
+  Console.print("{cells(edited(columns, thirds, selection))}")
+  Console.print("{cells(edited_by_plans(columns, middle, selection))}")
+  Console.print("{cells(edited_in_memory(columns, middle, selection))}")
+  Console.print("{cells(without_many(columns, slices, selections))}")
   print_failures(selection)
 }
 END
@@ -156,6 +170,13 @@ acabde
 [1, 3, 1, 5, 1, 4]
 a c a e a d
 acaead
+[8, 4]
+[false] [3, 0, 3]
+3 3
+[8, 4, 8, 8, 4, 4]
+6 0
+[8, 4, 8, 8, 4, 4]
+[8, 4, 8, 4, 8, 4]
 position 3 is selected, but the length is 1
 each position needs one value: 2 selected, 0 given
 chunk 0 has a negative size
