@@ -7,7 +7,7 @@
 4. A chunk plan names only chunks that hold a selected item, each once, and its pieces put the items back in the order that was asked for.
 5. Assigning or deleting through a slice touches no other item, and an edit that's refused changes nothing.
 6. No start, stop, step or length is so large that the arithmetic overflows, or has to walk through the positions. Only a call that returns or edits something for each position visits them, and a plan doesn't scan the chunks.
-7. No call stops a program's release, whether or not the program reads input, and even if it says `must not panic` and `must terminate`.
+7. No call stops a program's release, whether or not the program reads input, and even if it says `must not panic` and `must terminate`. Items that a released program can edit on a plain list, such as those that hold a function, can be edited in chunks too.
 8. After any edit across chunks, by its plan or in memory, the chunks joined together equal what the same edit makes of the plain list, and the new layout has their true sizes.
 9. An edit's plan names each chunk that holds a selected item or gains an item, once, in the selection's order, and no other. The edit changes only those chunks, and one that's refused changes none.
 10. Chunks keep their numbers. None is removed, split or merged, and an item that stays never changes chunk.

@@ -53,6 +53,7 @@ fn Part.write<T: Copy>(self, edit items: List<T>, values: [T]) {
   from values
 
   proved require @accepts(items.size) and values.size == @value_count
+  claim items.size == @new_size
   claim @turns(old items, values, items)
 
   spec before = items
@@ -74,6 +75,7 @@ fn Part.write<T: Copy>(self, edit items: List<T>, values: [T]) {
 
 fn Part.remove<T>(self, edit items: List<T>) {
   proved require items.size == @old_size and @value_count == 0
+  claim items.size == @new_size
   claim @turns(old items, [], items)
 
   spec before = items
@@ -164,6 +166,8 @@ pub spec fn Part.is_refusal(self, size: Int, failure: NotAsPlanned) -> Bool {
 
 // `after` is what this part makes of its chunk. If `before` is a stand-in, it's the values alone.
 pub spec fn Part.turns<T: Exact>(self, before: [T], values: [T], after: [T]) -> Bool {
+  opaque
+
   if values.size != @value_count or after.size != @new_size { return false }
   run = values[@takes.first..@takes.first + @takes.count]
   if before.size == @old_size {

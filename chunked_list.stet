@@ -3,6 +3,10 @@
 part of slices
 
 // A list that's stored in chunks. Its edits keep the layout's sizes right.
+//
+// A user's release proves this claim again for their kind of item, along with all that its proof
+// uses, and the prover can't compare some kinds. So each edit claims its sizes first, and proves
+// them from sizes alone. What it says of the items is `opaque`, to keep it out of those proofs.
 pub type ChunkedList<T> { pub readonly chunks: List<List<T>>, pub readonly layout: Chunks }
   claim @layout.describes(@chunks)
 
@@ -124,11 +128,13 @@ fn ChunkedList.write<T: Copy>(edit self, plan: EditPlan, values: [T]) {
 
   proved require @layout.matches(plan)
     and every part in plan.parts { part.value_count == values.size }
+  claim @layout.describes(@chunks)
   claim plan.turns(old @chunks, values, @chunks)
 
   if @chunks.is_empty() and not plan.parts.is_empty() { @chunks.push([]) }
   spec before = @chunks
   for done, part in plan.parts {
+    invariant have_new_sizes(plan.parts[..done], before, @chunks)
     invariant turn(plan.parts[..done], before, values, @chunks)
 
     part.write(edit @chunks[part.chunk], values)
@@ -177,9 +183,11 @@ pub fn Selection.delete_chunked<T>(self, edit list: ChunkedList<T>) fails OutOfR
 
 fn ChunkedList.remove(edit self, plan: EditPlan) {
   proved require @layout.matches(plan) and every part in plan.parts { part.value_count == 0 }
+  claim @layout.describes(@chunks)
   claim plan.turns(old @chunks, [], @chunks)
 
   for done, part in plan.parts {
+    invariant have_new_sizes(plan.parts[..done], old @chunks, @chunks)
     invariant turn(plan.parts[..done], old @chunks, [], @chunks)
 
     part.remove(edit @chunks[part.chunk])
@@ -210,6 +218,17 @@ pub spec fn EditPlan.turns<T: Exact>(
   turn(@parts, if @count_after(before.size) > before.size { [[]] } else { before }, values, after)
 }
 
+// The chunks that the parts name have their new sizes, and the others have their old ones.
+spec fn have_new_sizes<T: Exact>(parts: [Part], before: [List<T>], after: [List<T>]) -> Bool {
+  after.size == before.size
+    and (every part in parts {
+      part.chunk < after.size and after[part.chunk].size == part.new_size
+    })
+    and every chunk in 0..before.size {
+      (any part in parts { part.chunk == chunk }) or after[chunk].size == before[chunk].size
+    }
+}
+
 // Each of the parts has been carried out on its chunk, and no other chunk has changed.
 pub spec fn turn<T: Exact>(
   parts: [Part],
@@ -217,6 +236,8 @@ pub spec fn turn<T: Exact>(
   values: [T],
   after: [List<T>],
 ) -> Bool {
+  opaque
+
   after.size == before.size
     and (every part in parts {
       part.chunk < before.size and part.turns(before[part.chunk], values, after[part.chunk])

@@ -85,24 +85,29 @@ fn ChunkedList.remove_many(edit self, selections: [Selection]) {
   spec before = old self
 
   proved require all_lie_within(selections, @layout.start(@layout.count()))
+  claim @layout.describes(@chunks)
   claim identical(joined(@chunks), left_by(selections, 0, joined(before.chunks)))
   claim before.layout.leaves(selections, before.chunks, @chunks)
 
   by_chunk = @layout.marks(selections)
   for chunk, marks in by_chunk {
     // The chunks that are done have lost their marked items, and the others are as they were.
-    invariant every i, items in before.chunks {
+    invariant @chunks.size == before.chunks.size and every i, items in before.chunks {
       if by_chunk.has(i) and not _rest.has(i) {
-        identical(@chunks[i], by_chunk[i].unmarked(items.size, items))
-          and @chunks[i].size <= items.size
+        @chunks[i].size <= items.size
       } else {
-        identical(@chunks[i], items)
+        @chunks[i].size == items.size
       }
+    }
+
+    invariant every i, items in before.chunks {
+      is_left(if _rest.has(i) { none } else { by_chunk.get(i) }, items, @chunks[i])
     }
 
     marks.remove_from(edit @chunks[chunk])
   }
 
+  if by_chunk.keys().min() is some(lowest) { @layout.measure(@chunks, lowest) }
   prove every i, items in before.chunks {
     identical(@chunks[i], left_by(selections, before.layout.start(i), items))
   } by {
@@ -114,7 +119,6 @@ fn ChunkedList.remove_many(edit self, selections: [Selection]) {
   }
 
   proof leaves_up_to(before.layout, selections, before.chunks, @chunks, @chunks.size)
-  if by_chunk.keys().min() is some(lowest) { @layout.measure(@chunks, lowest) }
 }
 
 // Returns the marks for each chunk that holds a selected item, by the chunk's number.
@@ -251,8 +255,8 @@ fn Marks.add(edit self, selection: Selection, length: Length) {
 // Takes one pass, in which swapping carries the marked items to the end, so none is copied.
 fn Marks.remove_from<T>(self, edit items: List<T>) {
   proved require @from_end.size <= items.size
-  claim identical(items, @unmarked(old items.size, old items))
   claim items.size <= old items.size
+  claim identical(items, @unmarked(old items.size, old items))
 
   proof none_marked_before(self, items, items.size - @from_end.size)
   var removed = 0
@@ -327,4 +331,11 @@ spec fn Marks.unmarked<T: Exact>(self, length: Int, front: [T]) -> [T] {
   if front.is_empty() { return [] }
   last = front.size - 1
   @unmarked(length, front[..last]) + if @has(length, last) { [] } else { [front[last]] }
+}
+
+// `after` is what the marks leave of a chunk, or all of it if there are none.
+spec fn is_left<T: Exact>(marks: Marks?, before: [T], after: [T]) -> Bool {
+  opaque
+
+  identical(after, if marks is some(each) { each.unmarked(before.size, before) } else { before })
 }

@@ -119,8 +119,8 @@ pub fn Selection.delete<T>(self, edit items: List<T>) fails OutOfRange {
 // in which swapping carries them to the end, so nothing is copied or allocated.
 fn Selection.remove_from<T>(self, edit items: List<T>) {
   proved require @lies_within(items.size)
-  claim identical(items, @unselected(old items))
   claim items.size == old items.size - @count
+  claim identical(items, @unselected(old items))
 
   if @count == 0 { return }
   targets = @ascending()
