@@ -1,5 +1,8 @@
 # Notes
 
+## Open question
+- Should `ChunkedList(chunks)` free the spare room in the lists that it's given? It doesn't, so rule 14 leaves that room out. A List doesn't say how much it has, so freeing it would move every item of every chunk, and a call that now takes one pass over the chunks mustn't get noticeably slower. README.md tells callers to use `shrink_to_fit()` first.
+
 ## Rules that must always hold
 1. A slice selects its start, and then each step up to its stop, and never a position outside the list.
 2. Applying a composed slice gives what applying its two parts in turn gives.
@@ -14,6 +17,7 @@
 11. Only working out new sizes takes a pass over the chunks, so a read doesn't, and nor does an assignment that changes no size. No edit copies or visits the items of a chunk that its plan doesn't name, or, when several slices are deleted, of one that holds no selected item.
 12. Deleting several slices or selections removes just the items that any of them selects in the list as it was, whatever their order. An item that several select is deleted once, and given just one, the call leaves what deleting it alone does.
 13. After deleting several from a chunked list, the chunks joined together equal what the same call makes of the plain list. The call doesn't shift the list, or take a pass over the chunks, for each one.
+14. A ChunkedList's memory is in proportion to the items and chunks that it has now, whatever it held before. Giving memory back doesn't make a run of small edits slow.
 
 ## Other rules
 - A Selection of one position or none has a step of 1, and an empty one has a `first` of 0, whatever slice it came from.

@@ -4,11 +4,21 @@ part of slices
 
 // A list that's stored in chunks. Its edits keep the layout's sizes right.
 //
-// A user's release proves this claim again for their kind of item, along with all that its proof
+// A user's release proves these claims again for their kind of item, along with all that its proof
 // uses, and the prover can't compare some kinds. So each edit claims its sizes first, and proves
 // them from sizes alone. What it says of the items is `opaque`, to keep it out of those proofs.
-pub type ChunkedList<T> { pub readonly chunks: List<List<T>>, pub readonly layout: Chunks }
+pub type ChunkedList<T> {
+  pub readonly chunks: List<List<T>>,
+  pub readonly layout: Chunks,
+  // The most items that each chunk has held since it last gave back its spare room. A List doesn't
+  // say how much room it has, but it makes at most twice what it needs.
+  peaks: List<Length>,
+}
   claim @layout.describes(@chunks)
+  claim are_snug(@chunks, @peaks)
+
+// A chunk may keep room for this many items, so that a small one isn't moved every few edits.
+const small_peak = 16
 
 // Takes the chunks, in order. A chunk may be empty.
 pub fn ChunkedList.new(take chunks: List<List<T>>) -> ChunkedList<T> fails InvalidChunks {
@@ -16,7 +26,29 @@ pub fn ChunkedList.new(take chunks: List<List<T>>) -> ChunkedList<T> fails Inval
   claim if succeeds { identical(result.chunks, old chunks) }
 
   layout = Chunks(chunks.map(chunk => chunk.size))
-  ChunkedList { chunks, layout }
+  peaks = chunks.map(chunk => first_peak(chunk.size))
+  ChunkedList { chunks, layout, peaks }
+}
+
+// Rounds up to a power of two. If a new chunk's peak were just its size, one that lost a few items
+// and was put in a new list, over and over, would never give back its room.
+fn first_peak(size: Size) -> Length {
+  claim is_snug(size, result)
+
+  if size == 0 { 0 } else { 1 << (size - 1).bit_width() }
+}
+
+// Call this after editing a chunk. Giving back room moves every item, so it waits until half of
+// them have gone, and costs no more than removing those did.
+fn give_back_room<T>(edit items: List<T>, edit peak: Length) {
+  claim items.size == old items.size and is_snug(items.size, peak)
+  claim identical(items, old items)
+
+  peak = max(peak, items.size)
+  if peak > small_peak and 2 * items.size <= peak {
+    items.shrink_to_fit()
+    peak = items.size
+  }
 }
 
 // The number of items in all the chunks.
@@ -128,16 +160,22 @@ fn ChunkedList.write<T: Copy>(edit self, plan: EditPlan, values: [T]) {
 
   proved require @layout.matches(plan)
     and every part in plan.parts { part.value_count == values.size }
-  claim @layout.describes(@chunks)
+  claim @layout.describes(@chunks) and are_snug(@chunks, @peaks)
   claim plan.turns(old @chunks, values, @chunks)
 
-  if @chunks.is_empty() and not plan.parts.is_empty() { @chunks.push([]) }
+  if @chunks.is_empty() and not plan.parts.is_empty() {
+    @chunks.push([])
+    @peaks.push(0)
+  }
+
   spec before = @chunks
   for done, part in plan.parts {
+    invariant are_snug(@chunks, @peaks)
     invariant have_new_sizes(plan.parts[..done], before, @chunks)
     invariant turn(plan.parts[..done], before, values, @chunks)
 
     part.write(edit @chunks[part.chunk], values)
+    give_back_room(edit @chunks[part.chunk], edit @peaks[part.chunk])
   }
 
   @layout.resize(plan)
@@ -183,14 +221,16 @@ pub fn Selection.delete_chunked<T>(self, edit list: ChunkedList<T>) fails OutOfR
 
 fn ChunkedList.remove(edit self, plan: EditPlan) {
   proved require @layout.matches(plan) and every part in plan.parts { part.value_count == 0 }
-  claim @layout.describes(@chunks)
+  claim @layout.describes(@chunks) and are_snug(@chunks, @peaks)
   claim plan.turns(old @chunks, [], @chunks)
 
   for done, part in plan.parts {
+    invariant are_snug(@chunks, @peaks)
     invariant have_new_sizes(plan.parts[..done], old @chunks, @chunks)
     invariant turn(plan.parts[..done], old @chunks, [], @chunks)
 
     part.remove(edit @chunks[part.chunk])
+    give_back_room(edit @chunks[part.chunk], edit @peaks[part.chunk])
   }
 
   @layout.resize(plan)
@@ -206,6 +246,15 @@ pub spec fn joined<T: Exact>(chunks: [List<T>]) -> [T] {
 // The layout has the true size of each chunk.
 pub spec fn Chunks.describes<T: Exact>(self, chunks: [List<T>]) -> Bool {
   @count() == chunks.size and every chunk, items in chunks { items.size == @size(chunk) }
+}
+
+spec fn are_snug<T: Exact>(chunks: [List<T>], peaks: [Length]) -> Bool {
+  peaks.size == chunks.size and every chunk, items in chunks { is_snug(items.size, peaks[chunk]) }
+}
+
+// A chunk still has over half of its peak, unless that was small.
+spec fn is_snug(size: Int, peak: Int) -> Bool {
+  size <= peak and (peak < 2 * size or peak <= small_peak)
 }
 
 // `after` is the chunks once the plan has been carried out.

@@ -85,12 +85,14 @@ fn ChunkedList.remove_many(edit self, selections: [Selection]) {
   spec before = old self
 
   proved require all_lie_within(selections, @layout.start(@layout.count()))
-  claim @layout.describes(@chunks)
+  claim @layout.describes(@chunks) and are_snug(@chunks, @peaks)
   claim identical(joined(@chunks), left_by(selections, 0, joined(before.chunks)))
   claim before.layout.leaves(selections, before.chunks, @chunks)
 
   by_chunk = @layout.marks(selections)
   for chunk, marks in by_chunk {
+    invariant are_snug(@chunks, @peaks)
+
     // The chunks that are done have lost their marked items, and the others are as they were.
     invariant @chunks.size == before.chunks.size and every i, items in before.chunks {
       if by_chunk.has(i) and not _rest.has(i) {
@@ -105,6 +107,7 @@ fn ChunkedList.remove_many(edit self, selections: [Selection]) {
     }
 
     marks.remove_from(edit @chunks[chunk])
+    give_back_room(edit @chunks[chunk], edit @peaks[chunk])
   }
 
   if by_chunk.keys().min() is some(lowest) { @layout.measure(@chunks, lowest) }

@@ -1,5 +1,5 @@
 #!/bin/sh
-# Checks the memory that long runs of edits to a ChunkedList take in a release.
+# Checks the memory and the time that long runs of edits to a ChunkedList take in a release.
 set -eu
 
 package=$PWD
@@ -34,10 +34,36 @@ fn swell<E>(remove: fn(Slice, edit ChunkedList<Int>) fails E) {
   if most >= 100 * million { panic("that's too much memory") }
 }
 
+// Takes the best of three rounds, so that a busy machine doesn't matter.
+fn expect_within<E>(limit: Duration, work: fn() fails E) {
+  var best = 1h
+  for _ in 0..3 {
+    started = Clock.monotonic()
+    work()
+    best = min(best, Clock.monotonic() - started)
+  }
+
+  Console.print("{best}")
+  if best >= limit { panic("that's too slow") }
+}
+
+fn edit_end_of_large_chunk() {
+  var list = ChunkedList(zeros(1, million))
+  for number in 0..million {
+    Slice { start: million }.assign_chunked(edit list, [number])
+    Slice { start: -1 }.delete_chunked(edit list)
+  }
+
+  if list.length() != million { panic("the wrong items are left") }
+  for _ in 0..million { Slice { start: -1 }.delete_chunked(edit list) }
+  if list.chunks != zeros(1, 0) { panic("the wrong items are left") }
+}
+
 fn main() {
   swell((slice, edit list) => slice.delete_chunked(edit list))
   swell((slice, edit list) => slice.assign_chunked(edit list, []))
   swell((slice, edit list) => Slice.delete_many_chunked([slice], edit list))
+  expect_within(500ms, edit_end_of_large_chunk)
 }
 END
 

@@ -150,6 +150,24 @@ test "an edit doesn't copy or visit the chunks that it doesn't name" {
   expect list.layout.sizes() == [long, 1, long] and list.chunks[1] == [1]
 }
 
+test "small edits at the end of a large chunk don't each move its items" {
+  // A list is full at a power of two, and a chunk gives back its room at half of its peak.
+  size = each(long, 1 << 20, (1 << 20) + 1)
+  var list = ChunkedList([List.filled(size, 0)])
+  for stop in [size, size / 2 + 1, size / 2] {
+    Slice { start: stop }.delete_chunked(edit list)
+    for _ in 0..20_000 {
+      Slice { start: stop }.assign_chunked(edit list, [1, 2])
+      Slice { start: -3 }.assign_chunked(edit list, [3, 4])
+      Slice { start: -1 }.delete_chunked(edit list)
+      Slice.delete_many_chunked([Slice { start: -1 }], edit list)
+      Slice { start: stop }.assign_chunked(edit list, [5])
+    }
+  }
+
+  expect list.length() == size / 2
+}
+
 // `0:3`, `10:13`, `20:23` and so on.
 fn short_slices() -> List<Slice> {
   List.filled_by(long / 10, i => Slice { start: 10 * i, stop: 10 * i + 3 })
