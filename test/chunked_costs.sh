@@ -11,7 +11,7 @@ stet add "$package" local/slices
 
 cat > src/main.stet <<'END'
 import runtime
-import local/slices { ChunkedList, Slice }
+import local/slices { ChunkedList, Chunks, Slice }
 
 const million = 1_000_000
 
@@ -59,11 +59,37 @@ fn edit_end_of_large_chunk() {
   if list.chunks != zeros(1, 0) { panic("the wrong items are left") }
 }
 
+fn refill() {
+  var list = ChunkedList(zeros(250_000, 4)), expected = zeros(250_000, 0)
+  Slice {}.delete_chunked(edit list)
+  for number in 0..100_000 {
+    Slice { start: number }.assign_chunked(edit list, [number])
+    expected[0].push(number)
+  }
+
+  if list.chunks != expected { panic("the wrong items are left") }
+}
+
+fn empty_from_back() {
+  var list = ChunkedList(zeros(200_000, 4))
+  for _ in 0..200_000 { Slice { start: -4 }.delete_chunked(edit list) }
+  if list.chunks != zeros(200_000, 0) { panic("the wrong items are left") }
+}
+
+fn empty_layout_from_back() {
+  var layout = Chunks(List.filled(200_000, 4))
+  for _ in 0..200_000 { layout.update(Slice { start: -4 }.plan_delete(layout)) }
+  if layout.sizes() != List.filled(200_000, 0) { panic("the wrong sizes are left") }
+}
+
 fn main() {
   swell((slice, edit list) => slice.delete_chunked(edit list))
   swell((slice, edit list) => slice.assign_chunked(edit list, []))
   swell((slice, edit list) => Slice.delete_many_chunked([slice], edit list))
   expect_within(500ms, edit_end_of_large_chunk)
+  expect_within(1s, refill)
+  expect_within(1s, empty_from_back)
+  expect_within(1s, empty_layout_from_back)
 }
 END
 

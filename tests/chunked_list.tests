@@ -66,6 +66,21 @@ test "a read after a deletion uses the new sizes" {
   expect Slice { step: -1 }.read_chunked(list) == [17, 11, 10]
 }
 
+test "emptied chunks stay, and appended values join the last item or else chunk 0" {
+  var list = ChunkedList<Int>([[10, 11], [12], [13, 14]])
+  Slice { start: -2 }.delete_chunked(edit list)
+  Slice { start: list.length() }.assign_chunked(edit list, [1])
+  expect list.chunks == [[10, 11], [12, 1], []] and list.layout.sizes() == [2, 2, 0]
+  Slice {}.delete_chunked(edit list)
+  for number in [2, 3] {
+    Slice { start: list.length() }.assign_chunked(edit list, [number])
+  }
+
+  expect list.chunks == [[2, 3], [], []] and list.layout.sizes() == [2, 0, 0]
+  expect list.layout.chunk_count() == 3 and list.layout.size_of(2) == 0
+  expect list.layout.size_of(3) is none
+}
+
 test "a call that's refused changes nothing" {
   var list = ChunkedList(five_chunks())
   expect Slice { step: -3 }.assign_chunked(edit list, [1, 2]) fails WrongCount {
