@@ -18,6 +18,7 @@
 12. Deleting several slices or selections removes just the items that any of them selects in the list as it was, whatever their order. An item that several select is deleted once, and given just one, the call leaves what deleting it alone does.
 13. After deleting several from a chunked list, the chunks joined together equal what the same call makes of the plain list. The call doesn't shift the list, or take a pass over the chunks, for each one.
 14. A ChunkedList's memory is in proportion to the items and chunks that it has now, whatever it held before. Giving memory back doesn't make a run of small edits slow.
+15. An edit at the end of a list takes no pass over the empty chunks after its last item, in memory or from the sizes alone.
 
 ## Other rules
 - A Selection of one position or none has a step of 1, and an empty one has a `first` of 0, whatever slice it came from.

@@ -104,13 +104,15 @@ pub fn Chunks.update(edit self, plan: EditPlan) fails NotAsPlanned {
   @resize(plan)
 }
 
-// Takes one pass, from the lowest chunk that's named, or none if no size changes.
+// Takes one pass, from the lowest named chunk to the last item's, or none if no size changes.
 fn Chunks.resize(edit self, plan: EditPlan) {
   proved require @matches(plan)
   claim plan.resizes(old self, self)
 
   if plan.parts.all(part => part.new_size == part.old_size) { return }
-  if @starts.size == 1 { @starts.push(0) }
+  highest = plan.ascending(plan.parts.size - 1).chunk
+  @starts.grow_to(highest + 2, @length())
+  @total_chunks = max(@total_chunks, 1)  // With no chunks, the edit creates chunk 0.
   spec before = @starts
   var shift = 0, done = 0
   for chunk in plan.ascending(0).chunk..@starts.size - 1 {
@@ -141,6 +143,8 @@ fn Chunks.resize(edit self, plan: EditPlan) {
 
     @starts[chunk + 1] += shift
   }
+
+  drop_empty_end(edit @starts)
 }
 
 // Returns the part that comes at this index when the lowest chunk is first.

@@ -3,12 +3,15 @@
 part of slices
 
 // How a list is divided into chunks. Build it once, and use it for any number of plans.
-pub type Chunks { starts: List<Length> }
+pub type Chunks { starts: List<Length>, total_chunks: Size }
   // Each chunk's first position is listed, and then the length of the whole list.
-  claim @starts.size > 0 and @starts[0] == 0
+  claim 0 < @starts.size <= @total_chunks + 1 and @starts[0] == 0
   claim every j in 0..@starts.size {
     every i in 0..j { @starts[i] <= @starts[j] }
   }
+
+  // The empty chunks after the last item are left out, so that no edit has to pass over them.
+  claim @starts.size == 1 or @starts[@starts.size - 2] < @starts[@starts.size - 1]
 
 // `negative_size` holds the chunk's number.
 pub type InvalidChunks = negative_size(Int) | too_long
@@ -47,7 +50,24 @@ pub fn Chunks.new(sizes: [Int]) -> Chunks fails InvalidChunks {
     starts.push(total)
   }
 
-  Chunks { starts }
+  drop_empty_end(edit starts)
+  Chunks { starts, total_chunks: sizes.size }
+}
+
+// Leaves out the chunks that follow the last item. If there are any, it takes a binary search.
+fn drop_empty_end(edit starts: List<Length>) {
+  proved require starts.size > 0 and every j in 0..starts.size {
+    every i in 0..j { starts[i] <= starts[j] }
+  }
+
+  claim 0 < starts.size <= old starts.size
+  claim every i, start in old starts { start == starts[min(i, starts.size - 1)] }
+  claim starts.size == 1 or starts[starts.size - 2] < starts[starts.size - 1]
+
+  length = starts[starts.size - 1]
+  if starts.size > 1 and starts[starts.size - 2] == length {
+    starts.truncate(starts.partition_point(start => start < length) + 1)
+  }
 }
 
 // The number of items in all the chunks, which is the length to resolve a slice against.
@@ -61,7 +81,7 @@ pub fn Chunks.length(self) -> Length {
 pub fn Chunks.chunk_count(self) -> Size {
   claim result == @count()
 
-  @starts.size - 1
+  @total_chunks
 }
 
 // Returns the number of items in a chunk, or none if there's no such chunk.
@@ -69,7 +89,14 @@ pub fn Chunks.size_of(self, chunk: Int) -> Length? {
   claim (result is not none) == (0 <= chunk < @count())
   claim if result is some(size) { size == @size(chunk) }
 
-  if 0 <= chunk < @chunk_count() { @starts[chunk + 1] - @starts[chunk] } else { none }
+  if 0 <= chunk < @chunk_count() { @items_in(chunk) } else { none }
+}
+
+fn Chunks.items_in(self, chunk: Int) -> Length {
+  proved require 0 <= chunk < @count()
+  claim result == @size(chunk)
+
+  if chunk + 1 < @starts.size { @starts[chunk + 1] - @starts[chunk] } else { 0 }
 }
 
 // Lists each chunk's size, which is what `Chunks.new` takes.
@@ -77,7 +104,7 @@ pub fn Chunks.sizes(self) -> List<Int> {
   claim result.size == @count()
   claim every chunk, size in result { size == @size(chunk) }
 
-  List.filled_by(@chunk_count(), chunk => @starts[chunk + 1] - @starts[chunk])
+  List.filled_by(@chunk_count(), chunk => @items_in(chunk))
 }
 
 // Returns a piece for each chunk that holds a selected item, in the selection's order. It searches
@@ -154,13 +181,13 @@ pub spec fn is_first_invalid(sizes: [Int], chunk: Int) -> Bool {
   0 <= chunk < sizes.size and are_valid(sizes[..chunk]) and not are_valid(sizes[..chunk + 1])
 }
 
-pub spec fn Chunks.count(self) -> Int { @starts.size - 1 }
+pub spec fn Chunks.count(self) -> Int { @total_chunks }
 
 // The number of items before a chunk.
 pub spec fn Chunks.start(self, chunk: Int) -> Int {
   require 0 <= chunk <= @count()
 
-  @starts[chunk]
+  @starts[min(chunk, @starts.size - 1)]
 }
 
 pub spec fn Chunks.size(self, chunk: Int) -> Int {

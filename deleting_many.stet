@@ -172,14 +172,14 @@ fn Chunks.mark(self, selection: Selection, edit by_chunk: Map<Int, Marks>) {
       }
     }
 
-    size = @starts[piece.chunk + 1] - @starts[piece.chunk]
+    size = @items_in(piece.chunk)
     by_chunk.get_or_insert(piece.chunk, Marks {}).add(piece.within, size)
   }
 }
 
-// Gives the chunks from `lowest` on the sizes that they've shrunk to, in one pass.
+// Gives the chunks from `lowest` to the last item's the sizes that they've shrunk to, in one pass.
 fn Chunks.measure<T>(edit self, chunks: [List<T>], lowest: Int) {
-  proved require 0 <= lowest <= chunks.size and chunks.size == @count()
+  proved require 0 <= lowest < @starts.size and chunks.size == @count()
   proved require every chunk, items in chunks {
     if chunk < lowest { items.size == @size(chunk) } else { items.size <= @size(chunk) }
   }
@@ -187,12 +187,14 @@ fn Chunks.measure<T>(edit self, chunks: [List<T>], lowest: Int) {
   claim @describes(chunks)
 
   spec before = @starts
-  for chunk in lowest..chunks.size {
+  for chunk in lowest..@starts.size - 1 {
     // No chunk starts later than it did, so no sum overflows.
     invariant @starts.size == before.size and @starts[0] == 0 and @starts[chunk] <= before[chunk]
 
     @starts[chunk + 1] = @starts[chunk] + chunks[chunk].size
   }
+
+  drop_empty_end(edit @starts)
 }
 
 // Returns selections that have the same positions between them, and aren't empty. Those with the
@@ -311,10 +313,10 @@ pub spec fn Chunks.leaves<T: Exact>(
   }
 }
 
-// The marks are all for chunks that exist, and for items that those have.
+// The marks are all for chunks that exist and aren't empty, and for items that those have.
 spec fn Chunks.can_hold(self, by_chunk: Map<Int, Marks>) -> Bool {
   every chunk, marks in by_chunk {
-    0 <= chunk < @count() and marks.from_end.size <= @size(chunk)
+    0 <= chunk < @count() and @size(chunk) > 0 and marks.from_end.size <= @size(chunk)
   }
 }
 

@@ -143,7 +143,7 @@ fn Chunks.replacement(self, piece: Piece, selection: Selection, value_count: Len
   end = piece.offset + piece.within.count
   from = min(piece.offset, value_count)
   to = if end == selection.count { value_count } else { min(end, value_count) }
-  old_size = @starts[piece.chunk + 1] - @starts[piece.chunk]
+  old_size = @items_in(piece.chunk)
   Part {
     chunk: piece.chunk,
     within: piece.within,
