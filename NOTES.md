@@ -8,11 +8,11 @@
 2. Applying a composed slice gives what applying its two parts in turn gives.
 3. An intersection selects exactly the positions that both parts select.
 4. A chunk plan names only chunks that hold a selected item, each once, and its pieces put the items back in the order that was asked for.
-5. Assigning or deleting through a slice touches no other item, and an edit that's refused changes nothing.
+5. Assigning or deleting through a slice touches no other item, and a call that's refused changes nothing.
 6. No start, stop, step or length is so large that the arithmetic overflows, or has to walk through the positions. Only a call that returns or edits something for each position visits them, and a plan doesn't scan the chunks.
 7. No call stops a program's release, whether or not the program reads input, and even if it says `must not panic` and `must terminate`. Items that a released program can edit on a plain list, such as those that hold a function, can be edited in chunks too.
 8. After any edit across chunks, by its plan or in memory, the chunks joined together equal what the same edit makes of the plain list, and the new layout has their true sizes.
-9. An edit's plan names each chunk that holds a selected item or gains an item, once, in the selection's order, and no other. The edit changes only those chunks, and one that's refused changes none.
+9. An edit's plan names each chunk that holds a selected item or gains an item, once, in the selection's order, and no other. The edit changes only those chunks, and a call that's refused changes none. An edit by a plan takes a call for each part, and the parts before a refused one stay done.
 10. Chunks keep their numbers. None is removed, split or merged, and an item that stays never changes chunk.
 11. Only working out new sizes takes a pass over the chunks, so a read doesn't, and nor does an assignment that changes no size. No edit copies or visits the items of a chunk that its plan doesn't name, or, when several slices are deleted, of one that holds no selected item.
 12. Deleting several slices or selections removes just the items that any of them selects in the list as it was, whatever their order. An item that several select is deleted once, and given just one, the call leaves what deleting it alone does.
