@@ -170,7 +170,6 @@ fn ChunkedList.write<T: Copy>(edit self, plan: EditPlan, values: [T]) {
 
   spec before = @chunks
   for done, part in plan.parts {
-    invariant are_snug(@chunks, @peaks)
     invariant have_new_sizes(plan.parts[..done], before, @chunks)
     invariant turn(plan.parts[..done], before, values, @chunks)
 
@@ -225,7 +224,6 @@ fn ChunkedList.remove(edit self, plan: EditPlan) {
   claim plan.turns(old @chunks, [], @chunks)
 
   for done, part in plan.parts {
-    invariant are_snug(@chunks, @peaks)
     invariant have_new_sizes(plan.parts[..done], old @chunks, @chunks)
     invariant turn(plan.parts[..done], old @chunks, [], @chunks)
 

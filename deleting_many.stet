@@ -266,8 +266,9 @@ fn Marks.remove_from<T>(self, edit items: List<T>) {
   proof none_marked_before(self, items, items.size - @from_end.size)
   var removed = 0
   for at in items.size - @from_end.size..items.size {
-    // The items that stay are gathered at the front, and those from `at` on haven't moved.
     invariant items.size == old items.size and 0 <= removed <= at
+
+    // The items that stay are gathered at the front, and those from `at` on haven't moved.
     invariant identical(items[..at - removed], @unmarked(items.size, (old items)[..at]))
     invariant every i in at..items.size { identical(items[i], (old items)[i]) }
 
