@@ -4,9 +4,10 @@ part of slices
 
 // A list that's stored in chunks. Its edits keep the layout's sizes right.
 //
-// A user's release proves these claims again for their kind of item, along with all that its proof
-// uses, and the prover can't compare some kinds. So each edit claims its sizes first, and proves
-// them from sizes alone. What it says of the items is `opaque`, to keep it out of those proofs.
+// A user's release proves the claims below again for their kind of item, along with every claim
+// that those proofs use. The prover can't compare items that hold a function, so each edit claims
+// its sizes first, and proves them from sizes alone. The spec functions that say which items it
+// leaves are `opaque`, which keeps them out of those proofs.
 pub type ChunkedList<T> {
   pub readonly chunks: List<List<T>>,
   pub readonly layout: Chunks,
