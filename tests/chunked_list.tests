@@ -81,6 +81,30 @@ test "emptied chunks stay, and appended values join the last item or else chunk 
   expect list.layout.size_of(3) is none
 }
 
+test "a rolling log ends up in one chunk, until it's chunked afresh" {
+  var log = ChunkedList<Int>([[10, 11], [12, 13], [14, 15]])
+  for next in [16, 18, 20] {
+    Slice { stop: 2 }.delete_chunked(edit log)
+    Slice { start: log.length() }.assign_chunked(edit log, [next, next + 1])
+  }
+
+  expect log.chunks == [[], [], [16, 17, 18, 19, 20, 21]]
+  items = log.into_chunks().flatten()
+  log = ChunkedList(items.chunks(4).map(chunk => copy chunk))
+  expect log.chunks == [[16, 17, 18, 19], [20, 21]] and log.layout.sizes() == [4, 2]
+}
+
+test "only values give a list its first chunk, which then stays" {
+  var list = ChunkedList<Int>([])
+  Slice {}.assign_chunked(edit list, [])
+  Slice.delete_many_chunked([Slice {}], edit list)
+  expect list.chunks == [] and list.layout.chunk_count() == 0
+  Slice { start: 5, stop: 9 }.assign_chunked(edit list, [1, 2])
+  expect list.chunks == [[1, 2]] and list.layout.sizes() == [2]
+  Slice {}.delete_chunked(edit list)
+  expect list.chunks == [[]] and list.layout.sizes() == [0]
+}
+
 test "a call that's refused changes nothing" {
   var list = ChunkedList(five_chunks())
   expect Slice { step: -3 }.assign_chunked(edit list, [1, 2]) fails WrongCount {

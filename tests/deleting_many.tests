@@ -105,6 +105,16 @@ test "the layout and a later read follow a deletion from chunks" {
   expect Slice { step: -1 }.read_chunked(list) == [16, 15, 14, 11]
 }
 
+test "chunks that are emptied at the end stay, and a later value joins the last item" {
+  var list = ChunkedList<Int>([[10, 11], [12], [13, 14], []])
+  Slice.delete_many_chunked([Slice { start: -2 }, range(2, 4)], edit list)
+  expect list.chunks == [[10, 11], [], [], []] and list.layout.chunk_count() == 4
+  expect list.layout.size_of(3) == 0 and list.layout.size_of(4) is none
+  Slice { start: 2 }.assign_chunked(edit list, [1])
+  expect list.chunks == [[10, 11, 1], [], [], []]
+  expect Slice { step: -1 }.read_chunked(list) == [1, 11, 10]
+}
+
 test "slices may overlap across chunks, or select nothing" {
   expect deleted_in_chunks(five_chunks(), [range(3, 7), range(1, 5)]) == [[10], [], [], [], [17]]
   expect deleted_in_chunks(five_chunks(), []) == five_chunks()
