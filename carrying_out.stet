@@ -97,8 +97,9 @@ pub fn Chunks.update(edit self, plan: EditPlan) fails NotAsPlanned {
 
   if @length() != plan.old_length { fail :length(plan.old_length) }
   for part in plan.parts {
-    is_created = part.chunk == 0 and part.old_size == 0 and @chunk_count() == 0
-    if @size_of(part.chunk) != part.old_size and not is_created { fail :chunk(part.chunk) }
+    if not @can_edit(part.chunk) or @items_in(part.chunk) != part.old_size {
+      fail :chunk(part.chunk)
+    }
   }
 
   @resize(plan)
@@ -112,7 +113,7 @@ fn Chunks.resize(edit self, plan: EditPlan) {
   if plan.parts.all(part => part.new_size == part.old_size) { return }
   highest = plan.ascending(plan.parts.size - 1).chunk
   @starts.grow_to(highest + 2, @length())
-  @total_chunks = max(@total_chunks, 1)  // With no chunks, the edit creates chunk 0.
+  @total_chunks = max(@total_chunks, highest + 1)
   spec before = @starts
   var shift = 0, done = 0
   for chunk in plan.ascending(0).chunk..@starts.size - 1 {

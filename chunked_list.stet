@@ -164,7 +164,9 @@ fn ChunkedList.write<T: Copy>(edit self, plan: EditPlan, values: [T]) {
   claim @layout.describes(@chunks) and are_snug(@chunks, @peaks)
   claim plan.turns(old @chunks, values, @chunks)
 
-  if @chunks.is_empty() and not plan.parts.is_empty() {
+  // The layout goes first, since it decides whether the edit creates a chunk.
+  @layout.resize(plan)
+  if @chunks.size < @layout.chunk_count() {
     @chunks.push([])
     @peaks.push(0)
   }
@@ -177,8 +179,6 @@ fn ChunkedList.write<T: Copy>(edit self, plan: EditPlan, values: [T]) {
     part.write(edit @chunks[part.chunk], values)
     give_back_room(edit @chunks[part.chunk], edit @peaks[part.chunk])
   }
-
-  @layout.resize(plan)
 }
 
 // Removes the selected items. The others keep their order and their chunks.

@@ -2,15 +2,21 @@
 
 part of slices
 
-// How a list is divided into chunks. Build it once, and use it for any number of plans.
-pub type Chunks { starts: List<Length>, total_chunks: Size }
-  // Each chunk's first position is listed, and then the length of the whole list.
+// A layout, which says how a list is divided into chunks. Build it once, and use it for any number
+// of plans.
+pub type Chunks {
+  // The first position of each chunk up to the one with the last item, and then the list's length.
+  // Stopping there means that no edit has to pass over the empty chunks at the end.
+  starts: List<Length>,
+  // The number of chunks, including those empty ones.
+  total_chunks: Size,
+}
   claim 0 < @starts.size <= @total_chunks + 1 and @starts[0] == 0
   claim every j in 0..@starts.size {
     every i in 0..j { @starts[i] <= @starts[j] }
   }
 
-  // The empty chunks after the last item are left out, so that no edit has to pass over them.
+  // The last chunk that's listed isn't empty.
   claim @starts.size == 1 or @starts[@starts.size - 2] < @starts[@starts.size - 1]
 
 // `negative_size` holds the chunk's number.
@@ -92,12 +98,17 @@ pub fn Chunks.size_of(self, chunk: Int) -> Length? {
   if 0 <= chunk < @chunk_count() { @items_in(chunk) } else { none }
 }
 
-fn Chunks.items_in(self, chunk: Int) -> Length {
-  proved require 0 <= chunk < @count()
-  claim result == @size(chunk)
+// The number of items in a chunk, for callers that don't need to test whether it exists. One that
+// doesn't exist yet has none.
+fn Chunks.items_in(self, chunk: Size) -> Length {
+  claim result == if chunk < @count() { @size(chunk) } else { 0 }
 
   if chunk + 1 < @starts.size { @starts[chunk + 1] - @starts[chunk] } else { 0 }
 }
+
+// Whether an edit may name this chunk. With no chunks, its values need somewhere to go, so it may
+// name chunk 0, which is empty until resizing it creates it.
+fn Chunks.can_edit(self, chunk: Size) -> Bool { chunk < @total_chunks or chunk == 0 }
 
 // Lists each chunk's size, which is what `Chunks.new` takes.
 pub fn Chunks.sizes(self) -> List<Int> {
@@ -171,6 +182,15 @@ fn Chunks.holder_of(self, position: Length) -> Size {
   @starts.partition_point(start => start <= position) - 1
 }
 
+// Returns the chunk that values inserted at this place join, and their place in that chunk. They
+// follow the item just before them, or else go at the front of chunk 0.
+fn Chunks.insertion_point(self, place: Length) -> (Size, Length) {
+  proved require place <= @start(@count())
+
+  chunk = if place > 0 { @holder_of(place - 1) } else { 0 }
+  (chunk, place - @starts[chunk])
+}
+
 // Some list could be stored in chunks of these sizes.
 pub spec fn are_valid(sizes: [Int]) -> Bool {
   sizes.all(size => size >= 0) and sizes.sum() <= max_length
@@ -181,6 +201,9 @@ pub spec fn is_first_invalid(sizes: [Int], chunk: Int) -> Bool {
   0 <= chunk < sizes.size and are_valid(sizes[..chunk]) and not are_valid(sizes[..chunk + 1])
 }
 
+// `count`, `start` and `size` are how claims describe a layout, and they never run. The code calls
+// `chunk_count`, `size_of` and `items_in`, which are proved to agree with them. A `proved require`
+// can't call those instead, for the reason that's given at `Selection.lies_within`.
 pub spec fn Chunks.count(self) -> Int { @total_chunks }
 
 // The number of items before a chunk.

@@ -156,18 +156,18 @@ fn Chunks.replacement(self, piece: Piece, selection: Selection, value_count: Len
   }
 }
 
-// The values join the item just before them, or else go at the front of chunk 0.
+// An edit that selects nothing puts all of its values in one chunk.
 fn Chunks.insertion(self, place: Length, value_count: Length) -> Part {
   proved require place <= @start(@count()) and 0 < value_count <= max_length - @start(@count())
   claim @has_chunk_of(result) and result.value_count == value_count
   claim @is_insertion(result, place, value_count)
 
-  chunk = if place > 0 { @holder_of(place - 1) } else { 0 }
-  old_size = @size_of(chunk) else 0  // With no chunks, the edit creates chunk 0.
+  (chunk, place_in_chunk) = @insertion_point(place)
+  old_size = @items_in(chunk)
   Part {
     chunk,
     within: Selection.empty(),
-    place: place - @starts[chunk],
+    place: place_in_chunk,
     takes: Selection.of(0, 1, value_count),
     old_size,
     new_size: old_size + value_count,
