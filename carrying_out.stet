@@ -105,60 +105,6 @@ pub fn Chunks.update(edit self, plan: EditPlan) fails NotAsPlanned {
   @resize(plan)
 }
 
-// Takes one pass, from the lowest named chunk to the last item's, or none if no size changes.
-fn Chunks.resize(edit self, plan: EditPlan) {
-  proved require @matches(plan)
-  claim plan.resizes(old self, self)
-
-  if plan.parts.all(part => part.new_size == part.old_size) { return }
-  highest = plan.ascending(plan.parts.size - 1).chunk
-  @starts.grow_to(highest + 2, @length())
-  @total_chunks = max(@total_chunks, highest + 1)
-  spec before = @starts
-  var shift = 0, done = 0
-  for chunk in plan.ascending(0).chunk..@starts.size - 1 {
-    // The chunks before this one have their new sizes, and those after it are as they were.
-    invariant @starts.size == before.size and @starts[0] == 0 and 0 <= done <= plan.parts.size
-    invariant @starts[chunk] == before[chunk] + shift
-    invariant every i in chunk + 1..before.size { @starts[i] == before[i] }
-    invariant every j in 0..=chunk {
-      every i in 0..j { @starts[i] <= @starts[j] }
-    }
-
-    invariant every i, part in plan.parts { (part.chunk < chunk) == (plan.rank(i) < done) }
-    invariant shift <= if done == plan.parts.size { max_length - plan.old_length } else { 0 }
-    invariant every part in plan.parts {
-      if part.chunk < chunk {
-        @starts[part.chunk + 1] - @starts[part.chunk] == part.new_size
-      }
-    }
-
-    invariant every i in 0..chunk {
-      plan.names(i) or @starts[i + 1] - @starts[i] == before[i + 1] - before[i]
-    }
-
-    if done < plan.parts.size and plan.ascending(done).chunk == chunk {
-      shift += plan.ascending(done).new_size - plan.ascending(done).old_size
-      done += 1
-    }
-
-    @starts[chunk + 1] += shift
-  }
-
-  drop_empty_end(edit @starts)
-}
-
-// Returns the part that comes at this index when the lowest chunk is first.
-fn EditPlan.ascending(self, index: Int) -> Part {
-  proved require 0 <= index < @parts.size
-
-  @parts[if @step > 0 { index } else { @parts.size - 1 - index }]
-}
-
-spec fn EditPlan.rank(self, index: Int) -> Int {
-  if @step > 0 { index } else { @parts.size - 1 - index }
-}
-
 // The chunk has the size that was planned, or it's an empty stand-in for one that keeps nothing.
 pub spec fn Part.accepts(self, size: Int) -> Bool {
   size == @old_size or (size == 0 and @within.count == @old_size)

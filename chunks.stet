@@ -60,22 +60,6 @@ pub fn Chunks.new(sizes: [Int]) -> Chunks fails InvalidChunks {
   Chunks { starts, total_chunks: sizes.size }
 }
 
-// Leaves out the chunks that follow the last item. If there are any, it takes a binary search.
-fn drop_empty_end(edit starts: List<Length>) {
-  proved require starts.size > 0 and every j in 0..starts.size {
-    every i in 0..j { starts[i] <= starts[j] }
-  }
-
-  claim 0 < starts.size <= old starts.size
-  claim every i, start in old starts { start == starts[min(i, starts.size - 1)] }
-  claim starts.size == 1 or starts[starts.size - 2] < starts[starts.size - 1]
-
-  length = starts[starts.size - 1]
-  if starts.size > 1 and starts[starts.size - 2] == length {
-    starts.truncate(starts.partition_point(start => start < length) + 1)
-  }
-}
-
 // The number of items in all the chunks, which is the length to resolve a slice against.
 pub fn Chunks.length(self) -> Length {
   claim result == @start(@count())
@@ -189,6 +173,88 @@ fn Chunks.insertion_point(self, place: Length) -> (Size, Length) {
 
   chunk = if place > 0 { @holder_of(place - 1) } else { 0 }
   (chunk, place - @starts[chunk])
+}
+
+// Gives the chunks that the plan names their new sizes. It takes one pass, from the lowest of them
+// to the last item's, or none if no size changes.
+fn Chunks.resize(edit self, plan: EditPlan) {
+  proved require @matches(plan)
+  claim plan.resizes(old self, self)
+
+  if plan.parts.all(part => part.new_size == part.old_size) { return }
+  highest = plan.ascending(plan.parts.size - 1).chunk
+  @starts.grow_to(highest + 2, @length())
+  @total_chunks = max(@total_chunks, highest + 1)
+  spec before = @starts
+  var shift = 0, done = 0
+  for chunk in plan.ascending(0).chunk..@starts.size - 1 {
+    // The chunks before this one have their new sizes, and those after it are as they were.
+    invariant @starts.size == before.size and @starts[0] == 0 and 0 <= done <= plan.parts.size
+    invariant @starts[chunk] == before[chunk] + shift
+    invariant every i in chunk + 1..before.size { @starts[i] == before[i] }
+    invariant every j in 0..=chunk {
+      every i in 0..j { @starts[i] <= @starts[j] }
+    }
+
+    invariant every i, part in plan.parts { (part.chunk < chunk) == (plan.rank(i) < done) }
+    invariant shift <= if done == plan.parts.size { max_length - plan.old_length } else { 0 }
+    invariant every part in plan.parts {
+      if part.chunk < chunk {
+        @starts[part.chunk + 1] - @starts[part.chunk] == part.new_size
+      }
+    }
+
+    invariant every i in 0..chunk {
+      plan.names(i) or @starts[i + 1] - @starts[i] == before[i + 1] - before[i]
+    }
+
+    if done < plan.parts.size and plan.ascending(done).chunk == chunk {
+      shift += plan.ascending(done).new_size - plan.ascending(done).old_size
+      done += 1
+    }
+
+    @starts[chunk + 1] += shift
+  }
+
+  drop_empty_end(edit @starts)
+}
+
+// Gives the chunks from `lowest` to the last item's the sizes that they've shrunk to, in one pass.
+// It's for an edit that has no plan.
+fn Chunks.measure<T>(edit self, chunks: [List<T>], lowest: Int) {
+  proved require 0 <= lowest < @starts.size and chunks.size == @count()
+  proved require every chunk, items in chunks {
+    if chunk < lowest { items.size == @size(chunk) } else { items.size <= @size(chunk) }
+  }
+
+  claim @describes(chunks)
+
+  spec before = @starts
+  for chunk in lowest..@starts.size - 1 {
+    // No chunk starts later than it did, so no sum overflows.
+    invariant @starts.size == before.size and @starts[0] == 0 and @starts[chunk] <= before[chunk]
+
+    @starts[chunk + 1] = @starts[chunk] + chunks[chunk].size
+  }
+
+  drop_empty_end(edit @starts)
+}
+
+// Leaves out the chunks that follow the last item, as the last claim on Chunks demands of whatever
+// writes `starts`. If there are any, it takes a binary search.
+fn drop_empty_end(edit starts: List<Length>) {
+  proved require starts.size > 0 and every j in 0..starts.size {
+    every i in 0..j { starts[i] <= starts[j] }
+  }
+
+  claim 0 < starts.size <= old starts.size
+  claim every i, start in old starts { start == starts[min(i, starts.size - 1)] }
+  claim starts.size == 1 or starts[starts.size - 2] < starts[starts.size - 1]
+
+  length = starts[starts.size - 1]
+  if starts.size > 1 and starts[starts.size - 2] == length {
+    starts.truncate(starts.partition_point(start => start < length) + 1)
+  }
 }
 
 // Some list could be stored in chunks of these sizes.

@@ -177,26 +177,6 @@ fn Chunks.mark(self, selection: Selection, edit by_chunk: Map<Int, Marks>) {
   }
 }
 
-// Gives the chunks from `lowest` to the last item's the sizes that they've shrunk to, in one pass.
-fn Chunks.measure<T>(edit self, chunks: [List<T>], lowest: Int) {
-  proved require 0 <= lowest < @starts.size and chunks.size == @count()
-  proved require every chunk, items in chunks {
-    if chunk < lowest { items.size == @size(chunk) } else { items.size <= @size(chunk) }
-  }
-
-  claim @describes(chunks)
-
-  spec before = @starts
-  for chunk in lowest..@starts.size - 1 {
-    // No chunk starts later than it did, so no sum overflows.
-    invariant @starts.size == before.size and @starts[0] == 0 and @starts[chunk] <= before[chunk]
-
-    @starts[chunk + 1] = @starts[chunk] + chunks[chunk].size
-  }
-
-  drop_empty_end(edit @starts)
-}
-
 // Returns selections that have the same positions between them, and aren't empty. Those with the
 // same stride that overlap become one, or each would be walked through, however many there were.
 fn merged(selections: [Selection]) -> List<Selection> {

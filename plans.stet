@@ -111,6 +111,17 @@ pub fn Part.keeps_none(self) -> Bool {
   @within.count == @old_size
 }
 
+// Returns the part that comes at this index when the lowest chunk is first.
+fn EditPlan.ascending(self, index: Int) -> Part {
+  proved require 0 <= index < @parts.size
+
+  @parts[if @step > 0 { index } else { @parts.size - 1 - index }]
+}
+
+spec fn EditPlan.rank(self, index: Int) -> Int {
+  if @step > 0 { index } else { @parts.size - 1 - index }
+}
+
 // A deletion is an edit with no values. `place` is where the values go if nothing is selected.
 fn Chunks.plan_edit(self, selection: Selection, place: Int, value_count: Length) -> EditPlan {
   proved require selection.allows(@start(@count()), place, value_count)
