@@ -1,4 +1,4 @@
-// Splits a selection across the chunks that a list is stored in.
+// Stores a layout. No other file uses its fields, so keep any code that needs them here.
 
 part of slices
 
@@ -30,10 +30,6 @@ InvalidChunks is Shown {
     }
   }
 }
-
-// What one chunk adds to the answer: its items at `within`, which go from index `offset` on.
-// `within` counts from the start of the chunk, and is never empty.
-pub data Piece { chunk: Size, within: Selection, offset: Length }
 
 // Takes the size of each chunk, in order. A chunk may be empty.
 pub fn Chunks.new(sizes: [Int]) -> Chunks fails InvalidChunks {
@@ -102,77 +98,17 @@ pub fn Chunks.sizes(self) -> List<Int> {
   List.filled_by(@chunk_count(), chunk => @items_in(chunk))
 }
 
-// Returns a piece for each chunk that holds a selected item, in the selection's order. It searches
-// for each of those chunks, so it visits neither the others nor the items.
-pub fn Chunks.plan(self, selection: Selection) -> List<Piece> fails OutOfRange {
-  claim terminates
-  claim succeeds == selection.fits(@length())
-  claim if fails OutOfRange(failure) { selection.is_overrun(@length(), failure) }
-  claim if succeeds {
-    (every piece in result { @is_part(piece, selection) })
-      and fills(result, selection.count)
-      and follows_chunks(result, selection.step)
-  }
+// A chunk, and the positions `start..end` that it holds.
+data Span { chunk: Size, start: Length, end: Length }
 
-  selection.check_fits(@length())
-  @split(selection)
-}
-
-fn Chunks.split(self, selection: Selection) -> List<Piece> {
-  proved require selection.lies_within(@start(@count()))
-  claim every piece in result { @is_part(piece, selection) }
-  claim fills(result, selection.count) and follows_chunks(result, selection.step)
-
-  var pieces = List<Piece>(), offset: Length = 0
-  while offset < selection.count {
-    // The pieces so far are a plan for the first `offset` items, and the rest lie in other chunks.
-    invariant fills(pieces, offset) and every piece in pieces { @is_part(piece, selection) }
-    invariant if offset < selection.count {
-      every piece in pieces { @is_past(piece.chunk, selection, offset) }
-    }
-
-    decreases selection.count - offset
-
-    piece = @piece_from(selection, offset)
-    offset += piece.within.count
-    pieces.push(piece)
-  }
-
-  pieces
-}
-
-// Returns the piece that starts at this index, and runs until the selection leaves its chunk.
-fn Chunks.piece_from(self, selection: Selection, offset: Length) -> Piece {
-  proved require selection.lies_within(@start(@count())) and offset < selection.count
-  claim result.offset == offset and @is_part(result, selection)
-  claim @start(result.chunk) <= selection.position(offset) < @start(result.chunk + 1)
-  claim if offset + result.within.count < selection.count {
-    @is_past(result.chunk, selection, offset + result.within.count)
-  }
-
-  position = selection.at(offset)
-  chunk = @holder_of(position)
-  first = position - @starts[chunk]
-  room = if selection.step > 0 { @starts[chunk + 1] - 1 - position } else { first }
-  count = min(room / selection.step.abs() + 1, selection.count - offset)
-  Piece { chunk, within: Selection.of(first, selection.step, count), offset }
-}
-
-// Returns the chunk that holds the item at this position.
-fn Chunks.holder_of(self, position: Length) -> Size {
+// Finds the chunk that holds the item at this position, by a binary search.
+fn Chunks.span_at(self, position: Length) -> Span {
   proved require position < @start(@count())
-  claim result < @count() and @start(result) <= position < @start(result + 1)
+  claim result.chunk < @count() and @start(result.chunk) <= position < @start(result.chunk + 1)
+  claim result.start == @start(result.chunk) and result.end == @start(result.chunk + 1)
 
-  @starts.partition_point(start => start <= position) - 1
-}
-
-// Returns the chunk that values inserted at this place join, and their place in that chunk. They
-// follow the item just before them, or else go at the front of chunk 0.
-fn Chunks.insertion_point(self, place: Length) -> (Size, Length) {
-  proved require place <= @start(@count())
-
-  chunk = if place > 0 { @holder_of(place - 1) } else { 0 }
-  (chunk, place - @starts[chunk])
+  chunk = @starts.partition_point(start => start <= position) - 1
+  Span { chunk, start: @starts[chunk], end: @starts[chunk + 1] }
 }
 
 // Gives the chunks that the plan names their new sizes. It takes one pass, from the lowest of them
@@ -283,45 +219,4 @@ pub spec fn Chunks.size(self, chunk: Int) -> Int {
   require 0 <= chunk < @count()
 
   @start(chunk + 1) - @start(chunk)
-}
-
-// The piece has at least one item. They're all inside its chunk, and are the ones that the
-// selection has from the piece's offset on.
-pub spec fn Chunks.is_part(self, piece: Piece, selection: Selection) -> Bool {
-  piece.chunk < @count()
-    and 0 < piece.within.count <= selection.count - piece.offset
-    and every i in 0..piece.within.count {
-      position = @start(piece.chunk) + piece.within.position(i)
-      position == selection.position(piece.offset + i)
-        and @start(piece.chunk) <= position < @start(piece.chunk + 1)
-    }
-}
-
-// The pieces fill an answer of this size from front to back, with no gap and no overlap.
-pub spec fn fills(pieces: [Piece], size: Int) -> Bool {
-  size == filled(pieces, pieces.size)
-    and every i, piece in pieces { piece.offset == filled(pieces, i) }
-}
-
-// Where the first `count` pieces end in the answer.
-spec fn filled(pieces: [Piece], count: Int) -> Int {
-  require 0 <= count <= pieces.size
-
-  if count == 0 { 0 } else { pieces[count - 1].offset + pieces[count - 1].within.count }
-}
-
-// The pieces go through the chunks in the step's direction, and so name none twice.
-pub spec fn follows_chunks(pieces: [Piece], step: Int) -> Bool {
-  every j in 0..pieces.size {
-    every i in 0..j {
-      if step > 0 { pieces[i].chunk < pieces[j].chunk } else { pieces[i].chunk > pieces[j].chunk }
-    }
-  }
-}
-
-// By this index, the selection has left the chunk behind.
-spec fn Chunks.is_past(self, chunk: Int, selection: Selection, index: Int) -> Bool {
-  position = selection.position(index)
-  0 <= chunk < @count()
-    and if selection.step > 0 { position >= @start(chunk + 1) } else { position < @start(chunk) }
 }

@@ -167,18 +167,24 @@ fn Chunks.replacement(self, piece: Piece, selection: Selection, value_count: Len
   }
 }
 
-// An edit that selects nothing puts all of its values in one chunk.
+// The values join the item just before them, or else go at the front of chunk 0.
 fn Chunks.insertion(self, place: Length, value_count: Length) -> Part {
   proved require place <= @start(@count()) and 0 < value_count <= max_length - @start(@count())
   claim @has_chunk_of(result) and result.value_count == value_count
   claim @is_insertion(result, place, value_count)
 
-  (chunk, place_in_chunk) = @insertion_point(place)
+  (chunk, start) = if place > 0 {
+    previous = @span_at(place - 1)
+    (previous.chunk, previous.start)
+  } else {
+    (0, 0)
+  }
+
   old_size = @items_in(chunk)
   Part {
     chunk,
     within: Selection.empty(),
-    place: place_in_chunk,
+    place: place - start,
     takes: Selection.of(0, 1, value_count),
     old_size,
     new_size: old_size + value_count,

@@ -9,8 +9,9 @@ must not panic
 
 part selection
 part intersection
-part chunks
 part lists
+part chunks
+part pieces
 part plans
 part carrying_out
 part chunked_list
