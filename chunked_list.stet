@@ -235,6 +235,50 @@ fn ChunkedList.remove(edit self, plan: EditPlan) {
   @layout.resize(plan)
 }
 
+// Removes each item that any of the selections has. It makes no plan, since that takes just one.
+fn ChunkedList.remove_selected(edit self, selections: [Selection]) {
+  spec before = old self
+
+  proved require all_lie_within(selections, @layout.start(@layout.count()))
+  claim @layout.describes(@chunks) and are_snug(@chunks, @peaks)
+  claim identical(joined(@chunks), left_by(selections, 0, joined(before.chunks)))
+  claim before.layout.leaves(selections, before.chunks, @chunks)
+
+  by_chunk = @layout.marks(selections)
+  for chunk, marks in by_chunk {
+    invariant are_snug(@chunks, @peaks)
+
+    // The chunks that are done have lost their marked items, and the others are as they were.
+    invariant @chunks.size == before.chunks.size and every i, items in before.chunks {
+      if by_chunk.has(i) and not _rest.has(i) {
+        @chunks[i].size <= items.size
+      } else {
+        @chunks[i].size == items.size
+      }
+    }
+
+    invariant every i, items in before.chunks {
+      is_left(if _rest.has(i) { none } else { by_chunk.get(i) }, items, @chunks[i])
+    }
+
+    marks.remove_from(edit @chunks[chunk])
+    give_back_room(edit @chunks[chunk], edit @peaks[chunk])
+  }
+
+  if by_chunk.keys().min() is some(lowest) { @layout.measure(@chunks, lowest) }
+  prove every i, items in before.chunks {
+    identical(@chunks[i], left_by(selections, before.layout.start(i), items))
+  } by {
+    if by_chunk.get(i) is some(marks) {
+      marks_agree(marks, items.size, selections, before.layout.start(i), items)
+    } else {
+      none_selected(selections, before.layout.start(i), items)
+    }
+  }
+
+  proof leaves_up_to(before.layout, selections, before.chunks, @chunks, @chunks.size)
+}
+
 // The plain list that the chunks hold.
 pub spec fn joined<T: Exact>(chunks: [List<T>]) -> [T] {
   if chunks.is_empty() { return [] }

@@ -16,6 +16,8 @@ part plans
 part carrying_out
 part chunked_list
 part deleting_many
+part merging
+part marks
 part lemmas/plans
 part lemmas/joining
 part lemmas/marks

@@ -90,20 +90,6 @@ proof fn left_by_joins<T: Exact>(selections: [Selection], front: [T], back: [T])
   if back.size > 0 { left_by_joins(selections, front, back[..back.size - 1]) }
 }
 
-// Selections fit a list if they have the same positions as others that do.
-proof fn runs_fit(selections: [Selection], runs: [Selection], length: Int) {
-  require all_lie_within(selections, length)
-  require every position: Int {
-    any_selects(runs, position) == any_selects(selections, position)
-  }
-
-  claim all_lie_within(runs, length)
-
-  prove every run in runs {
-    every i in 0..run.count { any_selects(runs, run.position(i)) }
-  }
-}
-
 // A list of one selection leaves what that selection does.
 pub proof fn one_is_alone<T: Exact>(selections: [Selection], items: [T]) {
   require selections.size == 1
