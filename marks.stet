@@ -6,6 +6,13 @@ part of slices
 // marked one, so the items that won't move cost nothing.
 type Marks { from_end: List<Bool> = [] }
 
+// Converts a position in a list of this length to the index of its flag, or an index back.
+fn mirrored(index: Int, length: Length) -> Int {
+  proved require -1 <= index < length
+
+  length - 1 - index
+}
+
 // Marks the selected items of a list of this length. There has to be at least one.
 fn Marks.add(edit self, selection: Selection, length: Length) {
   proved require selection.count > 0 and selection.lies_within(length) and @from_end.size <= length
@@ -14,8 +21,8 @@ fn Marks.add(edit self, selection: Selection, length: Length) {
     @has(length, at) == ((old self).has(length, at) or selection.selects(at))
   }
 
-  @from_end.grow_to(length - selection.ascending().first, false)
-  for index in 0..selection.count { @from_end[length - 1 - selection.at(index)] = true }
+  @from_end.grow_to(mirrored(selection.ascending().first, length) + 1, false)
+  for index in 0..selection.count { @from_end[mirrored(selection.at(index), length)] = true }
 }
 
 // Takes one pass, in which swapping carries the marked items to the end, so none is copied.
@@ -24,16 +31,17 @@ fn Marks.remove_from<T>(self, edit items: List<T>) {
   claim items.size <= old items.size
   claim identical(items, @unmarked(old items.size, old items))
 
-  proof none_marked_before(self, items, items.size - @from_end.size)
+  lowest = mirrored(@from_end.size - 1, items.size)
+  proof none_marked_before(self, items, lowest)
   var removed = 0
-  for at in items.size - @from_end.size..items.size {
+  for at in lowest..items.size {
     invariant items.size == old items.size and 0 <= removed <= at
 
     // The items that stay are gathered at the front, and those from `at` on haven't moved.
     invariant identical(items[..at - removed], @unmarked(items.size, (old items)[..at]))
     invariant every i in at..items.size { identical(items[i], (old items)[i]) }
 
-    if @from_end[items.size - 1 - at] { removed += 1 } else { items.swap(at - removed, at) }
+    if @from_end[mirrored(at, items.size)] { removed += 1 } else { items.swap(at - removed, at) }
   }
 
   items.truncate(items.size - removed)
@@ -123,7 +131,8 @@ spec fn Chunks.is_marked(self, by_chunk: Map<Int, Marks>, chunk: Int, at: Int) -
   by_chunk.get(chunk) is some(marks) and marks.has(@size(chunk), at)
 }
 
-// Whether this position is marked in a list of this length.
+// Whether this position is marked in a list of this length. It doesn't use `mirrored`, which it
+// checks.
 spec fn Marks.has(self, length: Int, position: Int) -> Bool {
   0 <= length - 1 - position < @from_end.size and @from_end[length - 1 - position]
 }
