@@ -39,8 +39,21 @@ fn first_peak(size: Size) -> Length {
   if size == 0 { 0 } else { 1 << (size - 1).bit_width() }
 }
 
-// Call this after editing a chunk. Giving back room moves every item, so it waits until half of
-// them have gone, and costs no more than removing those did.
+// Makes a change to one chunk, and then gives back the room that it no longer needs. Every edit
+// goes through here. It can't be a method, since the layout is out of date in the middle of an
+// edit.
+inline fn edit_chunk<T>(
+  edit chunks: List<List<T>>,
+  edit peaks: List<Length>,
+  chunk: Int,
+  change: fn(edit List<T>),
+) {
+  change(edit chunks[chunk])
+  give_back_room(edit chunks[chunk], edit peaks[chunk])
+}
+
+// Giving back room moves every item, so it waits until half of them have gone, and costs no more
+// than removing those did.
 fn give_back_room<T>(edit items: List<T>, edit peak: Length) {
   claim items.size == old items.size and is_snug(items.size, peak)
   claim identical(items, old items)
@@ -176,8 +189,9 @@ fn ChunkedList.write<T: Copy>(edit self, plan: EditPlan, values: [T]) {
     invariant have_new_sizes(plan.parts[..done], before, @chunks)
     invariant turn(plan.parts[..done], before, values, @chunks)
 
-    part.write(edit @chunks[part.chunk], values)
-    give_back_room(edit @chunks[part.chunk], edit @peaks[part.chunk])
+    edit_chunk(edit @chunks, edit @peaks, part.chunk, (edit items) => {
+      part.write(edit items, values)
+    })
   }
 }
 
@@ -228,14 +242,13 @@ fn ChunkedList.remove(edit self, plan: EditPlan) {
     invariant have_new_sizes(plan.parts[..done], old @chunks, @chunks)
     invariant turn(plan.parts[..done], old @chunks, [], @chunks)
 
-    part.remove(edit @chunks[part.chunk])
-    give_back_room(edit @chunks[part.chunk], edit @peaks[part.chunk])
+    edit_chunk(edit @chunks, edit @peaks, part.chunk, (edit items) => part.remove(edit items))
   }
 
   @layout.resize(plan)
 }
 
-// Removes each item that any of the selections has. It makes no plan, since that takes just one.
+// Removes each item that any of the selections has. A plan is for one selection, so this has none.
 fn ChunkedList.remove_selected(edit self, selections: [Selection]) {
   spec before = old self
 
@@ -261,8 +274,7 @@ fn ChunkedList.remove_selected(edit self, selections: [Selection]) {
       is_left(if _rest.has(i) { none } else { by_chunk.get(i) }, items, @chunks[i])
     }
 
-    marks.remove_from(edit @chunks[chunk])
-    give_back_room(edit @chunks[chunk], edit @peaks[chunk])
+    edit_chunk(edit @chunks, edit @peaks, chunk, (edit items) => marks.remove_from(edit items))
   }
 
   if by_chunk.keys().min() is some(lowest) { @layout.measure(@chunks, lowest) }
