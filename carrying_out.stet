@@ -23,7 +23,11 @@ pub fn Part.assign<T: Copy>(self, edit items: List<T>, values: [T]) fails NotAsP
 
   claim succeeds == (@accepts(old items.size) and values.size == @value_count)
   claim if fails NotAsPlanned(failure) { @is_refusal(old items.size, failure) }
-  claim if succeeds { @turns(old items, values, items) } else { identical(items, old items) }
+  claim if succeeds {
+    @edits_chunk_as(old items, values, items)
+  } else {
+    identical(items, old items)
+  }
 
   @check(items.size, values.size)
   @write(edit items, values)
@@ -34,7 +38,7 @@ pub fn Part.assign<T: Copy>(self, edit items: List<T>, values: [T]) fails NotAsP
 pub fn Part.delete<T>(self, edit items: List<T>) fails NotAsPlanned {
   claim succeeds == (@accepts(old items.size) and @value_count == 0)
   claim if fails NotAsPlanned(failure) { @is_refusal(old items.size, failure) }
-  claim if succeeds { @turns(old items, [], items) } else { identical(items, old items) }
+  claim if succeeds { @edits_chunk_as(old items, [], items) } else { identical(items, old items) }
 
   @check(items.size, 0)
   if items.size == @old_size { @remove(edit items) }
@@ -54,7 +58,7 @@ fn Part.write<T: Copy>(self, edit items: List<T>, values: [T]) {
 
   proved require @accepts(items.size) and values.size == @value_count
   claim items.size == @new_size
-  claim @turns(old items, values, items)
+  claim @edits_chunk_as(old items, values, items)
 
   spec before = items
   run = values[@takes.first..@takes.first + @takes.count]
@@ -76,7 +80,7 @@ fn Part.write<T: Copy>(self, edit items: List<T>, values: [T]) {
 fn Part.remove<T>(self, edit items: List<T>) {
   proved require items.size == @old_size and @value_count == 0
   claim items.size == @new_size
-  claim @turns(old items, [], items)
+  claim @edits_chunk_as(old items, [], items)
 
   spec before = items
   @within.remove_from(edit items)
@@ -116,7 +120,7 @@ pub spec fn Part.is_refusal(self, size: Int, failure: NotAsPlanned) -> Bool {
 }
 
 // `after` is what this part makes of its chunk. If `before` is a stand-in, it's the values alone.
-pub spec fn Part.turns<T: Exact>(self, before: [T], values: [T], after: [T]) -> Bool {
+pub spec fn Part.edits_chunk_as<T: Exact>(self, before: [T], values: [T], after: [T]) -> Bool {
   opaque
 
   if values.size != @value_count or after.size != @new_size { return false }

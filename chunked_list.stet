@@ -137,7 +137,8 @@ pub fn Slice.assign_chunked<T: Copy>(self, edit list: ChunkedList<T>, values: [T
   claim if fails { identical(list, before) }
   claim if succeeds {
     targets.edits_as(place, joined(before.chunks), values, joined(list.chunks))
-      and @plan_assign(before.layout, values.size).turns(before.chunks, values, list.chunks)
+      and @plan_assign(before.layout, values.size)
+        .edits_chunks_as(before.chunks, values, list.chunks)
   }
 
   plan = @plan_assign(list.layout, values.size)
@@ -161,7 +162,8 @@ pub fn Selection.assign_chunked<T: Copy>(self, edit list: ChunkedList<T>, values
   claim if fails { identical(list, before) }
   claim if succeeds {
     @assigns_as(joined(before.chunks), values, joined(list.chunks))
-      and @plan_assign(before.layout, values.size).turns(before.chunks, values, list.chunks)
+      and @plan_assign(before.layout, values.size)
+        .edits_chunks_as(before.chunks, values, list.chunks)
   }
 
   plan = @plan_assign(list.layout, values.size)
@@ -175,7 +177,7 @@ fn ChunkedList.write<T: Copy>(edit self, plan: EditPlan, values: [T]) {
   proved require @layout.matches(plan)
     and every part in plan.parts { part.value_count == values.size }
   claim @layout.describes(@chunks) and are_snug(@chunks, @peaks)
-  claim plan.turns(old @chunks, values, @chunks)
+  claim plan.edits_chunks_as(old @chunks, values, @chunks)
 
   // The layout goes first, since it decides whether the edit creates a chunk.
   @layout.resize(plan)
@@ -187,7 +189,7 @@ fn ChunkedList.write<T: Copy>(edit self, plan: EditPlan, values: [T]) {
   spec before = @chunks
   for done, part in plan.parts {
     invariant have_new_sizes(plan.parts[..done], before, @chunks)
-    invariant turn(plan.parts[..done], before, values, @chunks)
+    invariant are_carried_out(plan.parts[..done], before, values, @chunks)
 
     edit_chunk(edit @chunks, edit @peaks, part.chunk, (edit items) => {
       part.write(edit items, values)
@@ -201,7 +203,7 @@ pub fn Slice.delete_chunked<T>(self, edit list: ChunkedList<T>) {
   spec targets = @resolve(before.length())
 
   claim identical(joined(list.chunks), targets.unselected(joined(before.chunks)))
-  claim @plan_delete(before.layout).turns(before.chunks, [], list.chunks)
+  claim @plan_delete(before.layout).edits_chunks_as(before.chunks, [], list.chunks)
 
   plan = @plan_delete(list.layout)
   list.remove(plan)
@@ -225,7 +227,7 @@ pub fn Selection.delete_chunked<T>(self, edit list: ChunkedList<T>) fails OutOfR
   claim if fails { identical(list, before) }
   claim if succeeds {
     identical(joined(list.chunks), @unselected(joined(before.chunks)))
-      and @plan_delete(before.layout).turns(before.chunks, [], list.chunks)
+      and @plan_delete(before.layout).edits_chunks_as(before.chunks, [], list.chunks)
   }
 
   plan = @plan_delete(list.layout)
@@ -236,11 +238,11 @@ pub fn Selection.delete_chunked<T>(self, edit list: ChunkedList<T>) fails OutOfR
 fn ChunkedList.remove(edit self, plan: EditPlan) {
   proved require @layout.matches(plan) and every part in plan.parts { part.value_count == 0 }
   claim @layout.describes(@chunks) and are_snug(@chunks, @peaks)
-  claim plan.turns(old @chunks, [], @chunks)
+  claim plan.edits_chunks_as(old @chunks, [], @chunks)
 
   for done, part in plan.parts {
     invariant have_new_sizes(plan.parts[..done], old @chunks, @chunks)
-    invariant turn(plan.parts[..done], old @chunks, [], @chunks)
+    invariant are_carried_out(plan.parts[..done], old @chunks, [], @chunks)
 
     edit_chunk(edit @chunks, edit @peaks, part.chunk, (edit items) => part.remove(edit items))
   }
@@ -255,7 +257,7 @@ fn ChunkedList.remove_selected(edit self, selections: [Selection]) {
   proved require all_lie_within(selections, @layout.start(@layout.count()))
   claim @layout.describes(@chunks) and are_snug(@chunks, @peaks)
   claim identical(joined(@chunks), left_by(selections, 0, joined(before.chunks)))
-  claim before.layout.leaves(selections, before.chunks, @chunks)
+  claim before.layout.each_keeps_unselected(selections, before.chunks, @chunks)
 
   by_chunk = @layout.marks(selections)
   for chunk, marks in by_chunk {
@@ -271,7 +273,7 @@ fn ChunkedList.remove_selected(edit self, selections: [Selection]) {
     }
 
     invariant every i, items in before.chunks {
-      is_left(if _rest.has(i) { none } else { by_chunk.get(i) }, items, @chunks[i])
+      keeps_just_unmarked(if _rest.has(i) { none } else { by_chunk.get(i) }, items, @chunks[i])
     }
 
     edit_chunk(edit @chunks, edit @peaks, chunk, (edit items) => marks.remove_from(edit items))
@@ -288,7 +290,7 @@ fn ChunkedList.remove_selected(edit self, selections: [Selection]) {
     }
   }
 
-  proof leaves_up_to(before.layout, selections, before.chunks, @chunks, @chunks.size)
+  proof deletes_many_up_to(before.layout, selections, before.chunks, @chunks, @chunks.size)
 }
 
 // The plain list that the chunks hold.
@@ -313,13 +315,18 @@ spec fn is_snug(size: Int, peak: Int) -> Bool {
 }
 
 // `after` is the chunks once the plan has been carried out.
-pub spec fn EditPlan.turns<T: Exact>(
+pub spec fn EditPlan.edits_chunks_as<T: Exact>(
   self,
   before: [List<T>],
   values: [T],
   after: [List<T>],
 ) -> Bool {
-  turn(@parts, if @count_after(before.size) > before.size { [[]] } else { before }, values, after)
+  are_carried_out(
+    @parts,
+    if @count_after(before.size) > before.size { [[]] } else { before },
+    values,
+    after,
+  )
 }
 
 // The chunks that the parts name have their new sizes, and the others have their old ones.
@@ -334,7 +341,7 @@ spec fn have_new_sizes<T: Exact>(parts: [Part], before: [List<T>], after: [List<
 }
 
 // Each of the parts has been carried out on its chunk, and no other chunk has changed.
-pub spec fn turn<T: Exact>(
+pub spec fn are_carried_out<T: Exact>(
   parts: [Part],
   before: [List<T>],
   values: [T],
@@ -344,7 +351,8 @@ pub spec fn turn<T: Exact>(
 
   after.size == before.size
     and (every part in parts {
-      part.chunk < before.size and part.turns(before[part.chunk], values, after[part.chunk])
+      part.chunk < before.size
+        and part.edits_chunk_as(before[part.chunk], values, after[part.chunk])
     })
     and every chunk in 0..before.size {
       (any part in parts { part.chunk == chunk }) or identical(after[chunk], before[chunk])

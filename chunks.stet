@@ -118,12 +118,12 @@ fn Chunks.resize(edit self, plan: EditPlan) {
   claim plan.resizes(old self, self)
 
   if plan.parts.all(part => part.new_size == part.old_size) { return }
-  highest = plan.ascending(plan.parts.size - 1).chunk
+  highest = plan.nth_lowest_part(plan.parts.size - 1).chunk
   @starts.grow_to(highest + 2, @length())
   @total_chunks = max(@total_chunks, highest + 1)
   spec before = @starts
   var shift = 0, done = 0
-  for chunk in plan.ascending(0).chunk..@starts.size - 1 {
+  for chunk in plan.nth_lowest_part(0).chunk..@starts.size - 1 {
     // The chunks before this one have their new sizes, and those after it are as they were.
     invariant @starts.size == before.size and @starts[0] == 0 and 0 <= done <= plan.parts.size
     invariant @starts[chunk] == before[chunk] + shift
@@ -144,8 +144,8 @@ fn Chunks.resize(edit self, plan: EditPlan) {
       plan.names(i) or @starts[i + 1] - @starts[i] == before[i + 1] - before[i]
     }
 
-    if done < plan.parts.size and plan.ascending(done).chunk == chunk {
-      shift += plan.ascending(done).new_size - plan.ascending(done).old_size
+    if done < plan.parts.size and plan.nth_lowest_part(done).chunk == chunk {
+      shift += plan.nth_lowest_part(done).new_size - plan.nth_lowest_part(done).old_size
       done += 1
     }
 

@@ -29,7 +29,7 @@ pub fn Slice.delete_many_chunked<T>(slices: [Slice], edit list: ChunkedList<T>) 
   spec targets = slices.map(slice => slice.resolve(before.length()))
 
   claim identical(joined(list.chunks), left_by(targets, 0, joined(before.chunks)))
-  claim before.layout.leaves(targets, before.chunks, list.chunks)
+  claim before.layout.each_keeps_unselected(targets, before.chunks, list.chunks)
 
   list.remove_selected(resolve_each(slices, list.length()))
 }
@@ -44,7 +44,7 @@ pub fn Selection.delete_many_chunked<T>(selections: [Selection], edit list: Chun
   claim if fails { identical(list, before) }
   claim if succeeds {
     identical(joined(list.chunks), left_by(selections, 0, joined(before.chunks)))
-      and before.layout.leaves(selections, before.chunks, list.chunks)
+      and before.layout.each_keeps_unselected(selections, before.chunks, list.chunks)
   }
 
   check_all_fit(selections, list.length())
@@ -91,7 +91,7 @@ pub spec fn left_by<T: Exact>(selections: [Selection], start: Int, items: [T]) -
 }
 
 // Each chunk in `after` has what the selections leave of its own items.
-pub spec fn Chunks.leaves<T: Exact>(
+pub spec fn Chunks.each_keeps_unselected<T: Exact>(
   self,
   selections: [Selection],
   before: [List<T>],

@@ -54,7 +54,7 @@ fn Marks.of(selections: [Selection], length: Length) -> Marks {
   claim every at in 0..length { result.has(length, at) == any_selects(selections, at) }
 
   runs = merged(selections)
-  proof runs_fit(selections, runs, length)
+  proof merged_fit(selections, runs, length)
   var marks = Marks {}
   for done, run in runs {
     invariant every at in 0..length { marks.has(length, at) == any_selects(runs[..done], at) }
@@ -68,7 +68,7 @@ fn Marks.of(selections: [Selection], length: Length) -> Marks {
 // Returns the marks for each chunk that holds a selected item, by the chunk's number.
 fn Chunks.marks(self, selections: [Selection]) -> Map<Int, Marks> {
   proved require all_lie_within(selections, @start(@count()))
-  claim @can_hold(result)
+  claim @has_marked_items(result)
   claim every chunk in 0..@count() {
     every at in 0..@size(chunk) {
       @is_marked(result, chunk, at) == any_selects(selections, @start(chunk) + at)
@@ -76,7 +76,7 @@ fn Chunks.marks(self, selections: [Selection]) -> Map<Int, Marks> {
   }
 
   runs = merged(selections)
-  proof runs_fit(selections, runs, @start(@count()))
+  proof merged_fit(selections, runs, @start(@count()))
   var by_chunk = Map<Int, Marks>()
   for done, run in runs {
     invariant every chunk in 0..@count() {
@@ -93,8 +93,8 @@ fn Chunks.marks(self, selections: [Selection]) -> Map<Int, Marks> {
 
 // Marks the selection's items in the chunks that hold them.
 fn Chunks.mark(self, selection: Selection, edit by_chunk: Map<Int, Marks>) {
-  proved require selection.lies_within(@start(@count())) and @can_hold(by_chunk)
-  claim @can_hold(by_chunk)
+  proved require selection.lies_within(@start(@count())) and @has_marked_items(by_chunk)
+  claim @has_marked_items(by_chunk)
   claim every chunk in 0..@count() {
     every at in 0..@size(chunk) {
       @is_marked(by_chunk, chunk, at)
@@ -105,7 +105,7 @@ fn Chunks.mark(self, selection: Selection, edit by_chunk: Map<Int, Marks>) {
   pieces = @split(selection)
   proof pieces_select(self, pieces, selection)
   for done, piece in pieces {
-    invariant @can_hold(by_chunk)
+    invariant @has_marked_items(by_chunk)
     invariant every chunk in 0..@count() {
       every at in 0..@size(chunk) {
         @is_marked(by_chunk, chunk, at)
@@ -119,7 +119,7 @@ fn Chunks.mark(self, selection: Selection, edit by_chunk: Map<Int, Marks>) {
 }
 
 // The marks are all for chunks that exist and aren't empty, and for items that those have.
-spec fn Chunks.can_hold(self, by_chunk: Map<Int, Marks>) -> Bool {
+spec fn Chunks.has_marked_items(self, by_chunk: Map<Int, Marks>) -> Bool {
   every chunk, marks in by_chunk {
     0 <= chunk < @count() and @size(chunk) > 0 and marks.from_end.size <= @size(chunk)
   }
@@ -145,7 +145,7 @@ spec fn Marks.unmarked<T: Exact>(self, length: Int, front: [T]) -> [T] {
 }
 
 // `after` is what the marks leave of a chunk, or all of it if there are none.
-spec fn is_left<T: Exact>(marks: Marks?, before: [T], after: [T]) -> Bool {
+spec fn keeps_just_unmarked<T: Exact>(marks: Marks?, before: [T], after: [T]) -> Bool {
   opaque
 
   identical(after, if marks is some(each) { each.unmarked(before.size, before) } else { before })

@@ -52,7 +52,7 @@ pub spec fn any_selects(selections: [Selection], position: Int) -> Bool {
 }
 
 // Selections fit a list if they have the same positions as others that do.
-proof fn runs_fit(selections: [Selection], runs: [Selection], length: Int) {
+proof fn merged_fit(selections: [Selection], runs: [Selection], length: Int) {
   require all_lie_within(selections, length)
   require every position: Int {
     any_selects(runs, position) == any_selects(selections, position)

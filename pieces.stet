@@ -13,9 +13,9 @@ pub fn Chunks.plan(self, selection: Selection) -> List<Piece> fails OutOfRange {
   claim succeeds == selection.fits(@length())
   claim if fails OutOfRange(failure) { selection.is_overrun(@length(), failure) }
   claim if succeeds {
-    (every piece in result { @is_part(piece, selection) })
+    (every piece in result { @is_piece_of(piece, selection) })
       and fills(result, selection.count)
-      and follows_chunks(result, selection.step)
+      and pieces_are_in_order(result, selection.step)
   }
 
   selection.check_fits(@length())
@@ -24,13 +24,13 @@ pub fn Chunks.plan(self, selection: Selection) -> List<Piece> fails OutOfRange {
 
 fn Chunks.split(self, selection: Selection) -> List<Piece> {
   proved require selection.lies_within(@start(@count()))
-  claim every piece in result { @is_part(piece, selection) }
-  claim fills(result, selection.count) and follows_chunks(result, selection.step)
+  claim every piece in result { @is_piece_of(piece, selection) }
+  claim fills(result, selection.count) and pieces_are_in_order(result, selection.step)
 
   var pieces = List<Piece>(), offset: Length = 0
   while offset < selection.count {
     // The pieces so far are a plan for the first `offset` items, and the rest lie in other chunks.
-    invariant fills(pieces, offset) and every piece in pieces { @is_part(piece, selection) }
+    invariant fills(pieces, offset) and every piece in pieces { @is_piece_of(piece, selection) }
     invariant if offset < selection.count {
       every piece in pieces { @is_past(piece.chunk, selection, offset) }
     }
@@ -48,7 +48,7 @@ fn Chunks.split(self, selection: Selection) -> List<Piece> {
 // Returns the piece that starts at this index, and runs until the selection leaves its chunk.
 fn Chunks.piece_from(self, selection: Selection, offset: Length) -> Piece {
   proved require selection.lies_within(@start(@count())) and offset < selection.count
-  claim result.offset == offset and @is_part(result, selection)
+  claim result.offset == offset and @is_piece_of(result, selection)
   claim @start(result.chunk) <= selection.position(offset) < @start(result.chunk + 1)
   claim if offset + result.within.count < selection.count {
     @is_past(result.chunk, selection, offset + result.within.count)
@@ -64,7 +64,7 @@ fn Chunks.piece_from(self, selection: Selection, offset: Length) -> Piece {
 
 // The piece has at least one item. They're all inside its chunk, and are the ones that the
 // selection has from the piece's offset on.
-pub spec fn Chunks.is_part(self, piece: Piece, selection: Selection) -> Bool {
+pub spec fn Chunks.is_piece_of(self, piece: Piece, selection: Selection) -> Bool {
   piece.chunk < @count()
     and 0 < piece.within.count <= selection.count - piece.offset
     and every i in 0..piece.within.count {
@@ -88,12 +88,15 @@ spec fn filled(pieces: [Piece], count: Int) -> Int {
 }
 
 // The pieces go through the chunks in the step's direction, and so name none twice.
-pub spec fn follows_chunks(pieces: [Piece], step: Int) -> Bool {
+pub spec fn pieces_are_in_order(pieces: [Piece], step: Int) -> Bool {
   every j in 0..pieces.size {
-    every i in 0..j {
-      if step > 0 { pieces[i].chunk < pieces[j].chunk } else { pieces[i].chunk > pieces[j].chunk }
-    }
+    every i in 0..j { precedes(pieces[i].chunk, pieces[j].chunk, step) }
   }
+}
+
+// Going in the step's direction, the first chunk comes before the other.
+spec fn precedes(chunk: Int, other: Int, step: Int) -> Bool {
+  if step > 0 { chunk < other } else { chunk > other }
 }
 
 // By this index, the selection has left the chunk behind.

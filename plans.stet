@@ -4,7 +4,7 @@ part of slices
 
 // What an assignment or a deletion does to each chunk that it changes, in the selection's order.
 pub type EditPlan { pub readonly parts: List<Part>, step: Step, old_length: Length }
-  claim are_in_order(@parts, @step)
+  claim parts_are_in_order(@parts, @step)
   // Only the last chunk of a forward edit can grow, and not past the longest length.
   claim every i, part in @parts {
     room = if i == @parts.size - 1 and @step > 0 { max_length - @old_length } else { 0 }
@@ -112,12 +112,13 @@ pub fn Part.keeps_none(self) -> Bool {
 }
 
 // Returns the part that comes at this index when the lowest chunk is first.
-fn EditPlan.ascending(self, index: Int) -> Part {
+fn EditPlan.nth_lowest_part(self, index: Int) -> Part {
   proved require 0 <= index < @parts.size
 
   @parts[if @step > 0 { index } else { @parts.size - 1 - index }]
 }
 
+// The index at which `nth_lowest_part` returns the part that has this index in `parts`.
 spec fn EditPlan.rank(self, index: Int) -> Int {
   if @step > 0 { index } else { @parts.size - 1 - index }
 }
@@ -141,7 +142,7 @@ fn Chunks.plan_edit(self, selection: Selection, place: Int, value_count: Length)
 
 // Each position takes a value until they run out, and the last piece takes any that are left over.
 fn Chunks.replacement(self, piece: Piece, selection: Selection, value_count: Length) -> Part {
-  proved require @is_part(piece, selection)
+  proved require @is_piece_of(piece, selection)
     and @is_whole(piece.chunk, piece.offset, piece.within.count, selection)
   proved require selection.allows(@start(@count()), selection.first, value_count)
   proved require @start(@count()) - selection.count + value_count <= max_length
@@ -204,7 +205,7 @@ pub spec fn Chunks.is_plan(
 ) -> Bool {
   @matches(plan)
     and selection.allows(@start(@count()), place, value_count)
-    and are_in_order(plan.parts, selection.step)
+    and parts_are_in_order(plan.parts, selection.step)
     and (every part in plan.parts { part.value_count == value_count })
     and if selection.count == 0 and value_count > 0 {
       plan.parts.size == 1 and @is_insertion(plan.parts[0], place, value_count)
@@ -278,11 +279,9 @@ pub spec fn Chunks.has_chunk_of(self, part: Part) -> Bool {
 }
 
 // The parts go through the chunks in the step's direction, and so name none twice.
-pub spec fn are_in_order(parts: [Part], step: Int) -> Bool {
+pub spec fn parts_are_in_order(parts: [Part], step: Int) -> Bool {
   every j in 0..parts.size {
-    every i in 0..j {
-      if step > 0 { parts[i].chunk < parts[j].chunk } else { parts[i].chunk > parts[j].chunk }
-    }
+    every i in 0..j { precedes(parts[i].chunk, parts[j].chunk, step) }
   }
 }
 

@@ -3,7 +3,7 @@
 
 import ./slices {
   ChunkedList, Chunks, EditPlan, Selection, Slice, joined, keeps_unselected, one_is_alone,
-  plan_edits_whole_list, stand_in_is_enough, turn,
+  plan_edits_whole_list, stand_in_is_enough, are_carried_out,
 }
 
 // Applying a composed slice equals applying its two parts in turn.
@@ -96,7 +96,7 @@ pub fn edit_by_plan(
 ) {
   proved require layout.describes(stored) and layout.is_plan(plan, selection, place, values.size)
   proved require is_order(order, plan.parts.size) and is_fetched.size == order.size
-  claim succeeds and layout.describes(stored) and plan.turns(old stored, values, stored)
+  claim succeeds and layout.describes(stored) and plan.edits_chunks_as(old stored, values, stored)
   claim selection.edits_as(place, joined(old stored), values, joined(stored))
 
   spec original = stored
@@ -104,7 +104,7 @@ pub fn edit_by_plan(
   spec before = stored
   parts = order.map(index => plan.parts[index])
   for done, part in parts {
-    invariant turn(parts[..done], before, values, stored)
+    invariant are_carried_out(parts[..done], before, values, stored)
 
     if part.keeps_none() and not is_fetched[done] { stored[part.chunk].clear() }
     if values.is_empty() {

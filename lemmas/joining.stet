@@ -13,7 +13,7 @@ pub proof fn plan_edits_whole_list<T: Exact>(
   after: [List<T>],
 ) {
   require layout.describes(before), layout.is_plan(plan, selection, place, values.size)
-  require plan.turns(before, values, after)
+  require plan.edits_chunks_as(before, values, after)
   claim selection.edits_as(place, joined(before), values, joined(after))
 
   (items, edited) = (joined(before), joined(after))
@@ -89,7 +89,9 @@ proof fn deletes_up_to<T: Exact>(
   count: Int,
 ) {
   require layout.describes(before), layout.is_plan(plan, selection, place, values.size)
-  require turn(plan.parts, before, values, after), values.size == 0, 0 <= count <= before.size
+  require are_carried_out(plan.parts, before, values, after),
+    values.size == 0,
+    0 <= count <= before.size
   claim identical(joined(after[..count]), selection.unselected(joined(before[..count])))
   decreases count
 
@@ -138,7 +140,7 @@ proof fn replaces_whole_list<T: Exact>(
   after: [List<T>],
 ) {
   require layout.describes(before), layout.is_plan(plan, selection, place, values.size)
-  require turn(plan.parts, before, values, after), values.size == selection.count
+  require are_carried_out(plan.parts, before, values, after), values.size == selection.count
   claim selection.assigns_as(joined(before), values, joined(after))
 
   (items, edited) = (joined(before), joined(after))
@@ -188,7 +190,7 @@ proof fn splices_up_to<T: Exact>(
   count: Int,
 ) {
   require layout.describes(before), layout.is_plan(plan, selection, place, values.size)
-  require turn(plan.parts, before, values, after), 0 <= count <= before.size
+  require are_carried_out(plan.parts, before, values, after), 0 <= count <= before.size
   require values.size > 0, selection.is_run(layout.start(layout.count()), place)
   claim identical(
     joined(after[..count]),

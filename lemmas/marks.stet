@@ -41,7 +41,7 @@ spec fn some_piece_selects(pieces: [Piece], chunk: Int, at: Int) -> Bool {
 
 // A read's pieces have just the selected positions of each chunk.
 proof fn pieces_select(layout: Chunks, pieces: [Piece], selection: Selection) {
-  require every piece in pieces { layout.is_part(piece, selection) }
+  require every piece in pieces { layout.is_piece_of(piece, selection) }
   require fills(pieces, selection.count)
   claim every chunk in 0..layout.count() {
     every at in 0..layout.size(chunk) {
@@ -60,7 +60,7 @@ proof fn pieces_select(layout: Chunks, pieces: [Piece], selection: Selection) {
 }
 
 // The first `count` chunks, joined together, hold what the selections leave of their items.
-proof fn leaves_up_to<T: Exact>(
+proof fn deletes_many_up_to<T: Exact>(
   layout: Chunks,
   selections: [Selection],
   before: [List<T>],
@@ -68,14 +68,14 @@ proof fn leaves_up_to<T: Exact>(
   count: Int,
 ) {
   require layout.describes(before),
-    layout.leaves(selections, before, after),
+    layout.each_keeps_unselected(selections, before, after),
     0 <= count <= before.size
   claim identical(joined(after[..count]), left_by(selections, 0, joined(before[..count])))
   decreases count
 
   if count == 0 { return }
   chunk = count - 1
-  leaves_up_to(layout, selections, before, after, chunk)
+  deletes_many_up_to(layout, selections, before, after, chunk)
   ranges_up_to(layout, before, chunk)
   left_by_joins(selections, joined(before[..chunk]), before[chunk])
 }

@@ -4,8 +4,8 @@ part of slices
 
 // A read's pieces leave out no selected position, and each has all of those in its chunk.
 proof fn pieces_are_whole(layout: Chunks, pieces: [Piece], selection: Selection) {
-  require every piece in pieces { layout.is_part(piece, selection) }
-  require fills(pieces, selection.count), follows_chunks(pieces, selection.step)
+  require every piece in pieces { layout.is_piece_of(piece, selection) }
+  require fills(pieces, selection.count), pieces_are_in_order(pieces, selection.step)
   claim every index in 0..selection.count {
     any piece in pieces { layout.holds(piece.chunk, selection.position(index)) }
   }
@@ -31,7 +31,7 @@ proof fn some_piece_has(
   count: Int,
   index: Int,
 ) {
-  require every piece in pieces { layout.is_part(piece, selection) }
+  require every piece in pieces { layout.is_piece_of(piece, selection) }
   require fills(pieces, selection.count),
     0 <= count <= pieces.size,
     0 <= index < filled(pieces, count)
@@ -96,8 +96,8 @@ proof fn forms_agree<T: Exact>(
 
 // A part that keeps nothing makes the same of an empty stand-in as it does of its chunk.
 pub proof fn stand_in_is_enough<T: Exact>(part: Part, before: [T], values: [T], after: [T]) {
-  require before.size == part.old_size, part.accepts(0), part.turns([], values, after)
-  claim part.turns(before, values, after)
+  require before.size == part.old_size, part.accepts(0), part.edits_chunk_as([], values, after)
+  claim part.edits_chunk_as(before, values, after)
 
   if before.is_empty() { return }
   within = part.within

@@ -1,6 +1,6 @@
 import slices { ChunkedList, OutOfRange, Selection, Slice }
 import ./edit_model { labeled, small_layouts }
-import ./model { SmallLength, SmallSlice, left_by, slices_within }
+import ./model { SmallLength, SmallSlice, unselected_positions, slices_within }
 
 fn ten() -> List<Int> { [10, 11, 12, 13, 14, 15, 16, 17, 18, 19] }
 
@@ -45,11 +45,12 @@ test "one slice leaves what deleting it alone does" {
 
 test "small slices leave what the plain version does" (length: SmallLength, small: [SmallSlice]) {
   slices = small.map(each => each.slice())
-  expect deleted(List.filled_by(length, i => i), slices) == left_by(slices, length)
+  expect deleted(List.filled_by(length, i => i), slices) == unselected_positions(slices, length)
 }
 
 test "any slices leave what the plain version does" (items: [Text], slices: [Slice]) {
-  expect deleted(items, slices) == left_by(slices, items.size).map(position => items[position])
+  expect deleted(items, slices)
+    == unselected_positions(slices, items.size).map(position => items[position])
 }
 
 test "the first selection that doesn't fit is reported, and nothing is deleted" {
@@ -136,7 +137,7 @@ type SmallSize = Int where 0 <= it <= 6
 
 test "the items that stay keep their chunks" (drawn: [SmallSize], small: [SmallSlice]) {
   (sizes, slices) = (drawn.map(size => Int(size)), small.map(each => each.slice()))
-  left = left_by(slices, sizes.sum())
+  left = unselected_positions(slices, sizes.sum())
   expect deleted_in_chunks(labeled(sizes), slices)
     == labeled(sizes).map(chunk => chunk.filter(label => label is :item(at) and left.has(at)))
 }

@@ -45,7 +45,7 @@ pub fn slices_within(reach: Int) -> List<Slice> {
 }
 
 // Takes the items one by one, and keeps those that none of the slices would select alone.
-pub fn left_by(slices: [Slice], length: Length) -> List<Int> {
+pub fn unselected_positions(slices: [Slice], length: Length) -> List<Int> {
   doomed = slices.flat_map(slice => selected(slice, length))
   List.filled_by(length, position => position).filter(position => not doomed.has(position))
 }
