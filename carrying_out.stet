@@ -17,7 +17,7 @@ NotAsPlanned is Shown {
 }
 
 // Carries out this part of an assignment on its chunk. Pass all of the edit's values, and it takes
-// its own run. If the part keeps none of the old items, an empty list can stand in for them.
+// its own share. If the part keeps none of the old items, an empty list can stand in for them.
 pub fn Part.assign<T: Copy>(self, edit items: List<T>, values: [T]) fails NotAsPlanned {
   from values
 
@@ -61,20 +61,20 @@ fn Part.write<T: Copy>(self, edit items: List<T>, values: [T]) {
   claim @edits_chunk_as(old items, values, items)
 
   spec before = items
-  run = values[@takes.first..@takes.first + @takes.count]
+  taken = values[@takes.first..@takes.first + @takes.count]
   if items.size != @old_size {
     // The chunk wasn't fetched, since the values are all that it will hold.
-    items.extend(run)
+    items.extend(taken)
     if @within.step < 0 { items.reverse() }
-  } else if run.size == @within.count {
-    @within.scatter(edit items, run)
-  } else if run.is_empty() {
+  } else if taken.size == @within.count {
+    @within.scatter(edit items, taken)
+  } else if taken.is_empty() {
     @within.remove_from(edit items)
   } else {
-    items.replace_range(@place, @place + @within.count, copy run)
+    items.replace_range(@place, @place + @within.count, copy taken)
   }
 
-  proof if before.size == @old_size { forms_agree(@within, @place, before, run, items) }
+  proof if before.size == @old_size { forms_agree(@within, @place, before, taken, items) }
 }
 
 fn Part.remove<T>(self, edit items: List<T>) {
@@ -124,11 +124,11 @@ pub spec fn Part.edits_chunk_as<T: Exact>(self, before: [T], values: [T], after:
   opaque
 
   if values.size != @value_count or after.size != @new_size { return false }
-  run = values[@takes.first..@takes.first + @takes.count]
+  taken = values[@takes.first..@takes.first + @takes.count]
   if before.size == @old_size {
-    @within.edits_as(@place, before, run, after)
+    @within.edits_as(@place, before, taken, after)
   } else {
-    identical(after, if @within.step > 0 { run } else { run.reversed() })
+    identical(after, if @within.step > 0 { taken } else { taken.reversed() })
   }
 }
 

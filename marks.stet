@@ -53,13 +53,13 @@ fn Marks.of(selections: [Selection], length: Length) -> Marks {
   claim result.from_end.size <= length
   claim every at in 0..length { result.has(length, at) == any_selects(selections, at) }
 
-  runs = merged(selections)
-  proof merged_fit(selections, runs, length)
+  fewer = merged(selections)
+  proof merged_fit(selections, fewer, length)
   var marks = Marks {}
-  for done, run in runs {
-    invariant every at in 0..length { marks.has(length, at) == any_selects(runs[..done], at) }
+  for done, selection in fewer {
+    invariant every at in 0..length { marks.has(length, at) == any_selects(fewer[..done], at) }
 
-    marks.add(run, length)
+    marks.add(selection, length)
   }
 
   marks
@@ -75,17 +75,17 @@ fn Chunks.marks(self, selections: [Selection]) -> Map<Int, Marks> {
     }
   }
 
-  runs = merged(selections)
-  proof merged_fit(selections, runs, @start(@count()))
+  fewer = merged(selections)
+  proof merged_fit(selections, fewer, @start(@count()))
   var by_chunk = Map<Int, Marks>()
-  for done, run in runs {
+  for done, selection in fewer {
     invariant every chunk in 0..@count() {
       every at in 0..@size(chunk) {
-        @is_marked(by_chunk, chunk, at) == any_selects(runs[..done], @start(chunk) + at)
+        @is_marked(by_chunk, chunk, at) == any_selects(fewer[..done], @start(chunk) + at)
       }
     }
 
-    @mark(run, edit by_chunk)
+    @mark(selection, edit by_chunk)
   }
 
   by_chunk

@@ -5,7 +5,7 @@ part of slices
 // Returns selections that have the same positions between them, and aren't empty. Those with the
 // same stride that overlap become one, or each would be walked through, however many there were.
 fn merged(selections: [Selection]) -> List<Selection> {
-  claim every run in result { run.count > 0 }
+  claim every each in result { each.count > 0 }
   claim every position: Int {
     any_selects(result, position) == any_selects(selections, position)
   }
@@ -14,20 +14,20 @@ fn merged(selections: [Selection]) -> List<Selection> {
 
   // This order makes neighbors of those that can be joined.
   sorted.sort_by(each => (each.step, each.first % each.step, each.first))
-  var runs = List<Selection>()
+  var fewer = List<Selection>()
   for done, next in sorted {
     invariant every position: Int {
-      any_selects(runs, position) == any_selects(sorted[..done], position)
+      any_selects(fewer, position) == any_selects(sorted[..done], position)
     }
 
-    if runs.last()?.extended_by(next) is some(both) {
-      runs[runs.size - 1] = both
+    if fewer.last()?.extended_by(next) is some(both) {
+      fewer[fewer.size - 1] = both
     } else {
-      runs.push(next)
+      fewer.push(next)
     }
   }
 
-  runs
+  fewer
 }
 
 // Returns the positions of both, if `next` begins at one of these and has the same step.
@@ -52,15 +52,15 @@ pub spec fn any_selects(selections: [Selection], position: Int) -> Bool {
 }
 
 // Selections fit a list if they have the same positions as others that do.
-proof fn merged_fit(selections: [Selection], runs: [Selection], length: Int) {
+proof fn merged_fit(selections: [Selection], fewer: [Selection], length: Int) {
   require all_lie_within(selections, length)
   require every position: Int {
-    any_selects(runs, position) == any_selects(selections, position)
+    any_selects(fewer, position) == any_selects(selections, position)
   }
 
-  claim all_lie_within(runs, length)
+  claim all_lie_within(fewer, length)
 
-  prove every run in runs {
-    every i in 0..run.count { any_selects(runs, run.position(i)) }
+  prove every each in fewer {
+    every i in 0..each.count { any_selects(fewer, each.position(i)) }
   }
 }

@@ -291,6 +291,7 @@ pub spec fn Selection.allows(self, length: Int, place: Int, value_count: Int) ->
   @lies_within(length) and (value_count == @count or value_count == 0 or @is_run(length, place))
 }
 
+// A run is adjacent positions, lowest first. This one begins at `place`, even if it's empty.
 pub spec fn Selection.is_run(self, length: Int, place: Int) -> Bool {
   @step == 1 and 0 <= place <= length - @count and (@count == 0 or place == @first)
 }

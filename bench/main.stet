@@ -32,13 +32,13 @@ fn main() {
     items.size
   })
 
-  chunks = Chunks(List.filled_by(chunk_count, i => i % 19))
-  timed("plan every third item", () => chunks.plan(thirds.resolve(chunks.length())).size)
+  layout = Chunks(List.filled_by(chunk_count, i => i % 19))
+  timed("plan every third item", () => layout.plan(thirds.resolve(layout.length())).size)
   timed("plan every millionth item", () => {
-    chunks.plan(Slice { step: 1_000_000 }.resolve(chunks.length())).size
+    layout.plan(Slice { step: 1_000_000 }.resolve(layout.length())).size
   })
 
-  timed("plan deleting every third item", () => thirds.plan_delete(chunks).parts.size)
+  timed("plan deleting every third item", () => thirds.plan_delete(layout).parts.size)
 
   var list = ChunkedList(List.filled_by(1_000_000, chunk => List.filled(4, chunk)))
   timed("assign and read 100,000 short slices in chunks", () => {

@@ -4,10 +4,10 @@ import slices { ChunkedList, Chunks, Slice }
 
 fn main() {
   stored: List<List<Int>> = [[10, 11, 12, 13], [], [14, 15], [16], [17, 18, 19, 20, 21, 22, 23]]
-  chunks = Chunks(stored.map(chunk => chunk.size))
+  layout = Chunks(stored.map(chunk => chunk.size))
 
-  thirds = Slice { step: -3 }.resolve(chunks.length())
-  evens = Slice { step: 2 }.resolve(chunks.length())
+  thirds = Slice { step: -3 }.resolve(layout.length())
+  evens = Slice { step: 2 }.resolve(layout.length())
   Console.print("every third position, backward: {thirds.positions()}")
   Console.print(
     "without the first and the last: {thirds.then(Slice { start: 1, stop: -1 }).positions()}"
@@ -16,10 +16,10 @@ fn main() {
 
   // The pieces come in the answer's order, so joining what they read is enough.
   var answer = List<Int>()
-  for piece in chunks.plan(thirds) {
-    part = piece.within.read(stored[piece.chunk])
-    Console.print("chunk {piece.chunk} gives {part}, which goes at {piece.offset}")
-    answer.append(part)
+  for piece in layout.plan(thirds) {
+    items = piece.within.read(stored[piece.chunk])
+    Console.print("chunk {piece.chunk} gives {items}, which goes at {piece.offset}")
+    answer.append(items)
   }
 
   Console.print("read: {answer}")

@@ -1,5 +1,5 @@
 #!/bin/sh
-# Checks the memory and the time that long runs of edits to a ChunkedList take in a release.
+# Checks the memory and the time that long series of edits to a ChunkedList take in a release.
 set -eu
 
 package=$PWD

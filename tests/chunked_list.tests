@@ -144,7 +144,10 @@ test "every small edit puts items where the plain version does" {
 
 type Call = splice(u8) | assign_slice | assign_selection | delete_slice | delete_selection
 
-test "any run of edits matches a plain list" (chunks: [List<Text>], steps: [(Call, SmallSlice)]) {
+test "any series of edits matches a plain list" (
+  chunks: [List<Text>],
+  steps: [(Call, SmallSlice)],
+) {
   var list = ChunkedList(copy chunks), plain = chunks.flat_map(chunk => chunk)
   for number, (call, small) in steps {
     slice = if call is :splice(_) { Slice { ..small.slice(), step: 1 } } else { small.slice() }

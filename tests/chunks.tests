@@ -5,8 +5,8 @@ import ./model { SmallSlice, selected, slices_within }
 data PlainPiece { chunk: Int, within: List<Int>, offset: Int }
 
 fn planned(sizes: [Int], slice: Slice) -> List<PlainPiece> {
-  chunks = Chunks(sizes)
-  chunks.plan(slice.resolve(chunks.length())).map(piece => {
+  layout = Chunks(sizes)
+  layout.plan(slice.resolve(layout.length())).map(piece => {
     PlainPiece { chunk: piece.chunk, within: piece.within.positions(), offset: piece.offset }
   })
 }
@@ -59,8 +59,8 @@ test "a layout tells how many chunks it has, and each one's size" (sizes: [Small
 }
 
 test "huge chunks are planned without walking through them" {
-  chunks = Chunks([1 << 62, (1 << 62) - 1])
-  pieces = chunks.plan(Slice { step: -2 }.resolve(chunks.length()))
+  layout = Chunks([1 << 62, (1 << 62) - 1])
+  pieces = layout.plan(Slice { step: -2 }.resolve(layout.length()))
   expect pieces.map(piece => (piece.within.first, piece.within.count, piece.offset))
     == [((1 << 62) - 2, 1 << 61, 0), ((1 << 62) - 2, 1 << 61, 1 << 61)]
 }

@@ -66,7 +66,7 @@ fn expect_in_proportion(steps: [Step]) {
   })
 }
 
-test "after any run of edits, memory is in proportion to the items and chunks" (steps: [Step]) {
+test "after any series of edits, memory is in proportion to the items and chunks" (steps: [Step]) {
   expect_in_proportion(steps)
 }
 

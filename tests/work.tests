@@ -34,9 +34,9 @@ test "strides are intersected without searching for where they meet" {
 
 test "many chunks are planned without scanning them" {
   count = 200_000
-  chunks = Chunks(List.filled(count, 2))
+  layout = Chunks(List.filled(count, 2))
   step = each(2, -2)
-  pieces = chunks.plan(Slice { step }.resolve(chunks.length()))
+  pieces = layout.plan(Slice { step }.resolve(layout.length()))
   expect pieces.size == count
   expect every i, piece in pieces {
     piece.chunk == if step > 0 { i } else { count - 1 - i }
@@ -44,11 +44,11 @@ test "many chunks are planned without scanning them" {
 }
 
 test "a plan doesn't visit the chunks between its pieces" {
-  chunks = Chunks(List.filled(long, 1))
+  layout = Chunks(List.filled(long, 1))
   for start in 0..50_000 {
-    ends = Slice { start, step: long - 1 - start }.resolve(chunks.length())
-    expect chunks.plan(ends).map(piece => piece.chunk) == [start, long - 1]
-    expect chunks.plan(ends.reversed()).map(piece => piece.chunk) == [long - 1, start]
+    ends = Slice { start, step: long - 1 - start }.resolve(layout.length())
+    expect layout.plan(ends).map(piece => piece.chunk) == [start, long - 1]
+    expect layout.plan(ends.reversed()).map(piece => piece.chunk) == [long - 1, start]
   }
 }
 
