@@ -179,9 +179,8 @@ fn ChunkedList.write<T: Copy>(edit self, plan: EditPlan, values: [T]) {
   claim @layout.describes(@chunks) and are_snug(@chunks, @peaks)
   claim plan.edits_chunks_as(old @chunks, values, @chunks)
 
-  // The layout goes first, since it decides whether the edit creates a chunk.
-  @layout.resize(plan)
-  if @chunks.size < @layout.chunk_count() {
+  // A plan may name a chunk that doesn't exist yet, as `Chunks.can_edit` says.
+  if plan.parts.first()?.chunk == @chunks.size {
     @chunks.push([])
     @peaks.push(0)
   }
@@ -195,6 +194,8 @@ fn ChunkedList.write<T: Copy>(edit self, plan: EditPlan, values: [T]) {
       part.write(edit items, values)
     })
   }
+
+  @layout.resize(plan)
 }
 
 // Removes the selected items. The others keep their order and their chunks.
