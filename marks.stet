@@ -7,7 +7,7 @@ part of slices
 type Marks { from_end: List<Bool> = [] }
 
 // Converts a position in a list of this length to the index of its flag, or an index back.
-fn mirrored(index: Int, length: Length) -> Int {
+inline fn mirrored(index: Int, length: Length) -> Int {
   proved require -1 <= index < length
 
   length - 1 - index
