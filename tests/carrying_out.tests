@@ -1,5 +1,6 @@
 import slices { Chunks, EditPlan, Slice, TooLong }
 import ./edit_model { Label, edited, labeled, labeled_values, small_layouts, value_counts }
+import ./helpers { numbers, tickets }
 import ./model { slices_within }
 
 // Carries out the parts forward or backward. A lazy caller only fetches the chunks that it must.
@@ -113,12 +114,10 @@ test "a layout refuses a plan for chunks that it doesn't have" {
   expect layout.sizes() == sizes
 }
 
-unique type Ticket { number: Int }
-
 test "a part deletes items that can't be copied" {
-  var tickets = List.filled_by(4, number => Ticket { number })
-  Slice { step: -3 }.plan_delete(Chunks([4, 1])).parts[1].delete(edit tickets)
-  expect tickets.map(ticket => ticket.number) == [0, 2, 3]
+  var items = tickets(4)
+  Slice { step: -3 }.plan_delete(Chunks([4, 1])).parts[1].delete(edit items)
+  expect numbers(items) == [0, 2, 3]
 }
 
 test "a part assigns borrowed items" {

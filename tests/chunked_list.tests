@@ -1,19 +1,13 @@
-import slices { ChunkedList, Chunks, OutOfRange, Slice, WrongCount }
+import slices { ChunkedList, OutOfRange, Slice, WrongCount }
 import ./edit_model { edited, labeled, labeled_values, small_layouts, value_counts }
+import ./helpers { expect_true_layout, five_chunks, layout_of, numbers, tickets }
 import ./model { SmallSlice, slices_within }
-
-fn five_chunks() -> List<List<Int>> { [[10, 11, 12], [], [13], [14, 15], [16, 17]] }
-
-fn expect_true_layout<T>(list: ChunkedList<T>) {
-  expect list.layout.sizes() == list.chunks.map(chunk => Int(chunk.size))
-  expect list.length() == list.chunks.sum(chunk => chunk.size)
-}
 
 // Makes an edit in memory and by its plan, and returns the chunks that both give. With no list of
 // values, it's a deletion.
 fn both_ways(chunks: [List<Int>], slice: Slice, values: List<Int>?) -> List<List<Int>> {
   var list = ChunkedList(copy chunks), stored = copy chunks
-  var layout = Chunks(chunks.map(chunk => chunk.size))
+  var layout = layout_of(chunks)
   if values is some(all) {
     slice.assign_chunked(edit list, all)
     plan = slice.plan_assign(layout, all.size)
@@ -174,17 +168,12 @@ test "any series of edits matches a plain list" (
   }
 }
 
-unique type Ticket { number: Int }
-
 test "items that can't be copied can be deleted, and taken back" {
-  var list = ChunkedList(List.filled_by(2, chunk => List.filled_by(3, i => Ticket {
-    number: 3 * chunk + i,
-  })))
-
+  var list = ChunkedList([tickets(3), tickets(3, first: 3)])
   Slice { step: -3 }.delete_chunked(edit list)
   Slice { start: 1, stop: 3 }.resolve(list.length()).delete_chunked(edit list)
   expect_true_layout(list)
-  expect list.into_chunks().map(chunk => chunk.map(ticket => ticket.number)) == [[0], [4]]
+  expect list.into_chunks().map(numbers) == [[0], [4]]
 }
 
 test "items may be borrowed" {

@@ -1,5 +1,6 @@
 import slices { ChunkedList, OutOfRange, Selection, Slice }
 import ./edit_model { labeled, small_layouts }
+import ./helpers { expect_true_layout, five_chunks, numbers, tickets }
 import ./model { SmallLength, SmallSlice, unselected_positions, slices_within }
 
 fn ten() -> List<Int> { [10, 11, 12, 13, 14, 15, 16, 17, 18, 19] }
@@ -70,21 +71,17 @@ test "the first selection that doesn't fit is reported, and nothing is deleted" 
   expect items == ten()
 }
 
-unique type Ticket { number: Int }
-
 test "items that can't be copied can be deleted" {
-  var tickets = List.filled_by(6, number => Ticket { number })
-  Slice.delete_many([Slice { step: -3 }, Slice { stop: 1 }], edit tickets)
-  Selection.delete_many([range(1, 2).resolve(3)], edit tickets)
-  expect tickets.map(ticket => ticket.number) == [1, 4]
+  var items = tickets(6)
+  Slice.delete_many([Slice { step: -3 }, Slice { stop: 1 }], edit items)
+  Selection.delete_many([range(1, 2).resolve(3)], edit items)
+  expect numbers(items) == [1, 4]
 }
 
 test "items may be borrowed" {
   text = "one two three four".upper_ascii()
   expect deleted(text.words().list(), [range(0, 1), range(2, 3)]).join(" ") == "TWO FOUR"
 }
-
-fn five_chunks() -> List<List<Int>> { [[10, 11, 12], [], [13], [14, 15], [16, 17]] }
 
 // Deletes from chunks by slices and by selections, and returns the chunks that both leave. Joined
 // together, they have to be what the plain list's call leaves.
@@ -93,7 +90,7 @@ fn deleted_in_chunks<T: Copy + Equal>(chunks: [List<T>], slices: [Slice]) -> Lis
   Slice.delete_many_chunked(slices, edit list)
   Selection.delete_many_chunked(slices.map(slice => slice.resolve(other.length())), edit other)
   expect list.chunks == other.chunks and list.layout.sizes() == other.layout.sizes()
-  expect list.layout.sizes() == list.chunks.map(chunk => Int(chunk.size))
+  expect_true_layout(list)
   expect list.chunks.flatten() == deleted(chunks.flatten(), slices)
   list.into_chunks()
 }
@@ -159,13 +156,10 @@ test "the first selection that doesn't fit the chunks is reported, and none chan
 }
 
 test "chunks may hold items that can't be copied, or are borrowed" {
-  var list = ChunkedList(List.filled_by(2, chunk => List.filled_by(3, i => Ticket {
-    number: 3 * chunk + i,
-  })))
-
+  var list = ChunkedList([tickets(3), tickets(3, first: 3)])
   Slice.delete_many_chunked([Slice { step: -3 }, Slice { stop: 1 }], edit list)
   Selection.delete_many_chunked([range(1, 2).resolve(3)], edit list)
-  expect list.into_chunks().map(chunk => chunk.map(ticket => ticket.number)) == [[1], [4]]
+  expect list.into_chunks().map(numbers) == [[1], [4]]
 
   text = "one two,three four".upper_ascii()
   words = text.split(',').map(half => half.words().list())

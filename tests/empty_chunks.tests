@@ -3,6 +3,7 @@
 
 import runtime
 import slices { ChunkedList, Chunks, Selection, Slice }
+import ./helpers { expect_true_layout }
 
 const many = 5000
 
@@ -79,7 +80,7 @@ fn steps_of(changes: [Edit], take list: ChunkedList<Int>) -> List<Int> {
   }
 
   expect layout.sizes() == list.layout.sizes()
-  expect layout.sizes() == list.chunks.map(chunk => Int(chunk.size))
+  expect_true_layout(list)
   steps
 }
 

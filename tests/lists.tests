@@ -1,4 +1,5 @@
 import slices { OutOfRange, Slice, WrongCount }
+import ./helpers { numbers, tickets }
 import ./model { selected, slices_within }
 
 fn letters() -> List<Text> { ["a", "b", "c", "d", "e"] }
@@ -61,14 +62,12 @@ test "adjacent positions that reach past the list aren't deleted" {
   expect items == [10, 11, 12]
 }
 
-unique type Ticket { number: Int }
-
 test "items that can't be copied can be deleted" {
-  var tickets = List.filled_by(5, number => Ticket { number })
-  Slice { step: -3 }.delete(edit tickets)
-  expect tickets.map(ticket => ticket.number) == [0, 2, 3]
-  Slice { stop: 2 }.delete(edit tickets)
-  expect tickets.map(ticket => ticket.number) == [3]
+  var items = tickets(5)
+  Slice { step: -3 }.delete(edit items)
+  expect numbers(items) == [0, 2, 3]
+  Slice { stop: 2 }.delete(edit items)
+  expect numbers(items) == [3]
 }
 
 test "items may be borrowed" {

@@ -1,5 +1,6 @@
 import slices { Chunks, EditPlan, OutOfRange, Slice, TooLong, WrongCount }
 import ./edit_model { Label, edited, labeled, locate, small_layouts, value_counts }
+import ./helpers { five_chunks, layout_of }
 import ./model { SmallSlice, selected, slices_within }
 
 // A part, with its positions and its values' indexes listed.
@@ -75,10 +76,9 @@ test "any edit is planned as the plain version does it" (sizes: SmallSizes, slic
   expect_plain_plans(widened, Slice { ..slice.slice(), step: 1 })
 }
 
-fn five_chunks() -> Chunks { Chunks([3, 0, 1, 2, 2]) }
-
 test "a backward assignment gives its first value to the last chunk" {
-  expect listed(Slice { step: -3 }.plan_assign(five_chunks(), 3)) == [
+  layout = layout_of(five_chunks())
+  expect listed(Slice { step: -3 }.plan_assign(layout, 3)) == [
     PlainPart { chunk: 4, within: [1], place: 1, takes: [0], size: 2 },
     PlainPart { chunk: 3, within: [0], place: 0, takes: [1], size: 2 },
     PlainPart { chunk: 0, within: [1], place: 1, takes: [2], size: 3 },
@@ -86,22 +86,24 @@ test "a backward assignment gives its first value to the last chunk" {
 }
 
 test "a deletion says which chunks keep no old item" {
-  expect listed(Slice { start: 2, stop: 7 }.plan_delete(five_chunks())) == [
+  layout = layout_of(five_chunks())
+  expect listed(Slice { start: 2, stop: 7 }.plan_delete(layout)) == [
     PlainPart { chunk: 0, within: [2], size: 2 },
     PlainPart { chunk: 2, within: [0], size: 0, keeps_none: true },
     PlainPart { chunk: 3, within: [0, 1], size: 0, keeps_none: true },
     PlainPart { chunk: 4, within: [0], size: 1 },
   ]
 
-  expect Slice { step: -2 }.plan_delete(five_chunks()).parts.map(part => part.chunk) == [4, 3, 2, 0]
+  expect Slice { step: -2 }.plan_delete(layout).parts.map(part => part.chunk) == [4, 3, 2, 0]
 }
 
 test "an insertion names just the chunk of the item before it" {
-  expect listed(Slice { start: 3, stop: 3 }.plan_assign(five_chunks(), 2))
+  layout = layout_of(five_chunks())
+  expect listed(Slice { start: 3, stop: 3 }.plan_assign(layout, 2))
     == [PlainPart { chunk: 0, place: 3, takes: [0, 1], size: 5 }]
-  expect listed(Slice { start: 5, stop: 2 }.plan_assign(five_chunks(), 2))
+  expect listed(Slice { start: 5, stop: 2 }.plan_assign(layout, 2))
     == [PlainPart { chunk: 3, place: 1, takes: [0, 1], size: 4 }]
-  expect listed(Slice { start: 99 }.plan_assign(five_chunks(), 2))
+  expect listed(Slice { start: 99 }.plan_assign(layout, 2))
     == [PlainPart { chunk: 4, place: 2, takes: [0, 1], size: 4 }]
 }
 
@@ -112,7 +114,7 @@ test "with no chunks, only values create one" {
 }
 
 test "a plan is refused as the edit of a plain list would be" {
-  layout = five_chunks()
+  layout = layout_of(five_chunks())
   expect Slice { step: -3 }.plan_assign(layout, 2) fails WrongCount { selected: 3, given: 2 }
   expect Slice { stop: 0, step: 2 }.plan_assign(layout, 1) fails WrongCount {
     selected: 0,
