@@ -1,5 +1,5 @@
 import slices { Chunks, OutOfRange, Slice }
-import ./model { SmallSlice, selected, slices_within }
+import ./model { SmallSize, SmallSlice, selected, slices_within }
 
 // A piece, with its positions listed.
 data PlainPiece { chunk: Int, within: List<Int>, offset: Int }
@@ -41,8 +41,6 @@ test "every small slice is planned as the plain version does it" {
     for slice in slices_within(6) { expect planned(sizes, slice) == plain_plan(sizes, slice) }
   }
 }
-
-type SmallSize = Int where 0 <= it <= 9
 
 test "any chunks are planned as the plain version does it" (sizes: [SmallSize], slice: SmallSlice) {
   widened = sizes.map(size => Int(size))

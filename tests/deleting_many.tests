@@ -1,7 +1,7 @@
 import slices { ChunkedList, OutOfRange, Selection, Slice }
 import ./edit_model { labeled, small_layouts }
 import ./helpers { expect_true_layout, five_chunks, numbers, tickets }
-import ./model { SmallLength, SmallSlice, unselected_positions, slices_within }
+import ./model { SmallLength, SmallSize, SmallSlice, unselected_positions, slices_within }
 
 fn ten() -> List<Int> { [10, 11, 12, 13, 14, 15, 16, 17, 18, 19] }
 
@@ -129,8 +129,6 @@ test "one slice leaves the chunks that deleting it alone does" {
     }
   }
 }
-
-type SmallSize = Int where 0 <= it <= 6
 
 test "the items that stay keep their chunks" (drawn: [SmallSize], small: [SmallSlice]) {
   (sizes, slices) = (drawn.map(size => Int(size)), small.map(each => each.slice()))

@@ -8,6 +8,9 @@ pub type SmallBound = Int where -70 <= it <= 70
 pub type SmallStep = Int where -12 <= it <= 12 and it != 0
 pub data SmallSlice { start: SmallBound?, stop: SmallBound?, step: SmallStep }
 
+// A chunk's size. It's small so that chunks are often empty, and a slice often crosses several.
+pub type SmallSize = Int where 0 <= it <= 9
+
 pub fn SmallSlice.slice(self) -> Slice {
   Slice { start: @start.map(n => Int(n)), stop: @stop.map(n => Int(n)), step: @step }
 }

@@ -1,7 +1,7 @@
 import slices { Chunks, EditPlan, OutOfRange, Slice, TooLong, WrongCount }
 import ./edit_model { Label, edited, labeled, locate, small_layouts, value_counts }
 import ./helpers { five_chunks, layout_of }
-import ./model { SmallSlice, selected, slices_within }
+import ./model { SmallSize, SmallSlice, selected, slices_within }
 
 // A part, with its positions and its values' indexes listed.
 data PlainPart {
@@ -67,7 +67,7 @@ test "every small edit is planned as the plain version does it" {
   }
 }
 
-type SmallSize = Int where 0 <= it <= 5
+// The plain version searches the whole list for each item, so there are only a few chunks.
 type SmallSizes = List<SmallSize> where it.size <= 12
 
 test "any edit is planned as the plain version does it" (sizes: SmallSizes, slice: SmallSlice) {
