@@ -1,5 +1,6 @@
 import slices { ChunkedList, OutOfRange, Slice, WrongCount }
 import ./edit_model { edited, labeled, labeled_values, small_layouts, value_counts }
+import ./edits { Edit }
 import ./helpers { expect_true_layout, five_chunks, layout_of, numbers, tickets }
 import ./model { SmallSlice, slices_within }
 
@@ -136,33 +137,18 @@ test "every small edit puts items where the plain version does" {
   }
 }
 
-type Call = splice(u8) | assign_slice | assign_selection | delete_slice | delete_selection
-
 test "any series of edits matches a plain list" (
   chunks: [List<Text>],
-  steps: [(Call, SmallSlice)],
+  changes: [(Edit, SmallSlice, u8)],
 ) {
   var list = ChunkedList(copy chunks), plain = chunks.flat_map(chunk => chunk)
-  for number, (call, small) in steps {
-    slice = if call is :splice(_) { Slice { ..small.slice(), step: 1 } } else { small.slice() }
-    selection = slice.resolve(plain.size)
+  for number, (kind, small, given) in changes {
+    slice = kind.target(small.slice())
     expect slice.read_chunked(list) == slice.read(plain)
-    expect selection.read_chunked(list) == slice.read(plain)
-    count = if call is :splice(given) { Int(given) } else { selection.count }
-    values = List.filled_by(count, i => "{number}.{i}")
-    match call {
-      :splice(_) | :assign_slice => slice.assign_chunked(edit list, values)
-      :assign_selection => selection.assign_chunked(edit list, values)
-      :delete_slice => slice.delete_chunked(edit list)
-      :delete_selection => selection.delete_chunked(edit list)
-    }
-
-    if call is :delete_slice | :delete_selection {
-      slice.delete(edit plain)
-    } else {
-      slice.assign(edit plain, values)
-    }
-
+    expect slice.resolve(plain.size).read_chunked(list) == slice.read(plain)
+    values = List.filled_by(kind.value_count(slice, plain.size, given), i => "{number}.{i}")
+    kind.make(edit list, slice, values)
+    if kind.is_deletion { slice.delete(edit plain) } else { slice.assign(edit plain, values) }
     expect list.chunks.flat_map(chunk => chunk) == plain
     expect_true_layout(list)
   }

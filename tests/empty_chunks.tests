@@ -2,57 +2,31 @@
 // These tests count the steps of each edit, with one such chunk and with many.
 
 import runtime
-import slices { ChunkedList, Chunks, Selection, Slice }
+import slices { ChunkedList, Slice }
+import ./edits { Edit }
 import ./helpers { expect_true_layout }
+import ./model { SmallSize }
 
 const many = 5000
 
-type Few = Int where 0 <= it <= 6
+// The last few items, or none of them, as in an append.
+type End = after_last | last(SmallSize) | backward(SmallSize)
 
-// Each is about the last few items, and the second number is how many values there are.
-type Edit =
-  | append(Few)
-  | splice(Few, Few)
-  | delete(Few)
-  | delete_backward(Few)
-  | delete_selection(Few)
-  | delete_many(Few)
-  | delete_many_selections(Few)
+// `given` is the number of values, if the edit can take any number.
+data Change { kind: Edit, end: End, given: SmallSize }
 
 // How the chunks came to be empty.
 type Cause = never_filled | deleted | assigned_none | deleted_among_many
 
-fn last(count: Int, length: Int) -> Slice { Slice { start: max(length - count, 0) } }
-
-fn make_in_memory(edit list: ChunkedList<Int>, change: Edit) {
-  length = list.length()
-  match change {
-    :append(given) => last(0, length).assign_chunked(edit list, List.filled(given, 7))
-    :splice(count, given) => last(count, length).assign_chunked(edit list, List.filled(given, 7))
-    :delete(count) => last(count, length).delete_chunked(edit list)
-    :delete_backward(count) => Slice { stop: -1 - count, step: -2 }.delete_chunked(edit list)
-    :delete_selection(count) => last(count, length).resolve(length).delete_chunked(edit list)
-    :delete_many(count) => Slice.delete_many_chunked([last(count, length)], edit list)
-    :delete_many_selections(count) => {
-      Selection.delete_many_chunked([last(count, length).resolve(length)], edit list)
-    }
+fn End.slice(self, length: Int) -> Slice {
+  match self {
+    :after_last => Slice { start: length }
+    :last(count) => Slice { start: max(length - count, 0) }
+    :backward(count) => Slice { start: -1, stop: -1 - count, step: -2 }
   }
 }
 
-fn make_by_plan(edit layout: Chunks, change: Edit) {
-  length = layout.length()
-  layout.update(match change {
-    :append(given) => last(0, length).plan_assign(layout, given)
-    :splice(count, given) => last(count, length).plan_assign(layout, given)
-    :delete(count) | :delete_many(count) => last(count, length).plan_delete(layout)
-    :delete_backward(count) => Slice { stop: -1 - count, step: -2 }.plan_delete(layout)
-    :delete_selection(count) | :delete_many_selections(count) => {
-      last(count, length).resolve(length).plan_delete(layout)
-    }
-  })
-}
-
-fn with_empty_end(sizes: [Few], empty_count: Int, cause: Cause) -> ChunkedList<Int> {
+fn with_empty_end(sizes: [SmallSize], empty_count: Int, cause: Cause) -> ChunkedList<Int> {
   front = sizes.map(size => List.filled(size, 0))
   filler = List.filled(if cause is :never_filled { 0 } else { 1 }, 0)
   var list = ChunkedList(front + List.filled(empty_count, filler))
@@ -70,12 +44,14 @@ fn with_empty_end(sizes: [Few], empty_count: Int, cause: Cause) -> ChunkedList<I
 fn steps_so_far() -> Int { runtime.read(:test_steps) else panic("steps aren't counted") }
 
 // Returns the steps that each edit takes, in memory and by its plan together.
-fn steps_of(changes: [Edit], take list: ChunkedList<Int>) -> List<Int> {
+fn steps_of(changes: [Change], take list: ChunkedList<Int>) -> List<Int> {
   var layout = copy list.layout, steps = List<Int>()
   for change in changes {
+    slice = change.end.slice(list.length())
+    values = List.filled(change.kind.value_count(slice, list.length(), change.given), 7)
     before = steps_so_far()
-    make_in_memory(edit list, change)
-    make_by_plan(edit layout, change)
+    change.kind.make(edit list, slice, values)
+    layout.update(change.kind.plan(layout, slice, values.size))
     steps.push(steps_so_far() - before)
   }
 
@@ -85,9 +61,9 @@ fn steps_of(changes: [Edit], take list: ChunkedList<Int>) -> List<Int> {
 }
 
 test "no edit at the end takes a pass over the empty chunks" (
-  sizes: [Few],
+  sizes: [SmallSize],
   cause: Cause,
-  changes: [Edit],
+  changes: [Change],
 ) {
   with_one = steps_of(changes, with_empty_end(sizes, 1, cause))
   with_many = steps_of(changes, with_empty_end(sizes, many, cause))

@@ -2,47 +2,39 @@
 // tests ask the runtime how many bytes it holds.
 
 import runtime
-import slices { ChunkedList, Selection, Slice }
+import slices { ChunkedList, Slice }
 import tasks
+import ./edits { Edit }
 
 type Share = Int where 0 <= it <= 16
 type Stride = Int where 1 <= it <= 3
 
-type Removal =
-  | delete
-  | delete_selection
-  | assign_none
-  | assign_one
-  | delete_many
-  | delete_many_selections
+// A splice removes items too, if it leaves just `given` values in their place.
+data Removal { kind: Edit, given: u8 } where kind.can_resize and given <= 1
 
 // Places are sixteenths of the list's length, so that an edit is large however long the list is.
-type Step = insert(Share, Share) | remove(Removal, Share, Share, Stride) | drain(Removal) | rebuild
+type Change =
+  | insert(Share, Share)
+  | remove(Removal, Share, Share, Stride)
+  | drain(Removal)
+  | rebuild
 
 fn free_bytes() -> Int {
   runtime.read(:memory_left) else panic("no limit on memory is set")
 }
 
 fn remove(edit list: ChunkedList<Int>, how: Removal, slice: Slice) {
-  selection = slice.resolve(list.length())
-  match how {
-    :delete => slice.delete_chunked(edit list)
-    :delete_selection => selection.delete_chunked(edit list)
-    :assign_none => Slice { ..slice, step: 1 }.assign_chunked(edit list, [])
-    :assign_one => Slice { ..slice, step: 1 }.assign_chunked(edit list, [1])
-    :delete_many => Slice.delete_many_chunked([slice], edit list)
-    :delete_many_selections => Selection.delete_many_chunked([selection], edit list)
-  }
+  how.kind.make(edit list, slice, List.filled(how.given, 1))
 }
 
-// Makes the steps to four small chunks, and expects the memory to be in proportion after each.
-fn expect_in_proportion(steps: [Step]) {
+// Makes the changes to four small chunks, and expects the memory to be in proportion after each.
+fn expect_in_proportion(changes: [Change]) {
   tasks.isolated(limits: tasks.Limits { memory: 1 << 30 }, () => {
     free = free_bytes()
     var list = ChunkedList(List.filled_by(4, _ => List.filled(4, 0)))
-    for step in steps {
+    for change in changes {
       length = list.length()
-      match step {
+      match change {
         :insert(place, amount) => {
           at = length * place / 16
           Slice { start: at, stop: at }.assign_chunked(edit list, List.filled(200 * amount, 7))
@@ -66,17 +58,20 @@ fn expect_in_proportion(steps: [Step]) {
   })
 }
 
-test "after any series of edits, memory is in proportion to the items and chunks" (steps: [Step]) {
-  expect_in_proportion(steps)
+test "after any series of edits, memory is in proportion to the items and chunks" (
+  changes: [Change],
+) {
+  expect_in_proportion(changes)
 }
 
 test "a chunk gives up its room, whether it shrinks at once or a little at a time" {
-  how = each(Removal.all)
+  how = Removal { kind: each(Edit.all.filter(kind => kind.can_resize)), given: each(0, 1) }
   expect_in_proportion([:insert(8, 16), :remove(how, 0, 16, 1), :insert(8, 16), :drain(how)])
 }
 
 test "a chunk gives up its room, even if the list is rebuilt as it shrinks" {
-  var steps: List<Step> = [:insert(16, 16)]
-  for _ in 0..80 { steps += [:remove(:delete, 15, 16, 1), :rebuild] }
-  expect_in_proportion(steps)
+  var changes: List<Change> = [:insert(16, 16)]
+  how = Removal { kind: :delete_slice, given: 0 }
+  for _ in 0..80 { changes += [:remove(how, 15, 16, 1), :rebuild] }
+  expect_in_proportion(changes)
 }
