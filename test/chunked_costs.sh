@@ -1,17 +1,13 @@
 #!/bin/sh
 # Checks the memory and the time that long series of edits to a ChunkedList take in a release.
 set -eu
+. test/support/project.sh
 
-package=$PWD
-project=$(mktemp -d)
-trap 'rm -rf "$project"' EXIT
-cd "$project"
-stet new . tool empty
-stet add "$package" local/slices
-
+cp "$package/test/support/timing.stet.in" src/timing.stet
 cat > src/main.stet <<'END'
 import runtime
 import local/slices { ChunkedList, Chunks, Slice }
+import ./timing { best_of, time_of }
 
 const million = 1_000_000
 
@@ -34,15 +30,8 @@ fn swell<E>(remove: fn(Slice, edit ChunkedList<Int>) fails E) {
   if most >= 100 * million { panic("that's too much memory") }
 }
 
-// Takes the best of three rounds, so that a busy machine doesn't matter.
 fn expect_within<E>(limit: Duration, work: fn() fails E) {
-  var best = 1h
-  for _ in 0..3 {
-    started = Clock.monotonic()
-    work()
-    best = min(best, Clock.monotonic() - started)
-  }
-
+  best = best_of(3, () => time_of(work))
   Console.print("{best}")
   if best >= limit { panic("that's too slow") }
 }

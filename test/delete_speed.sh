@@ -1,36 +1,32 @@
 #!/bin/sh
 # Deleting adjacent items should take about as long as assigning `[]` to them. Going item by item is
 # only slower by a constant factor, so this compares the two in a release. It uses bytes, where that
-# factor is largest, and the best of several rounds, so that a busy machine doesn't matter.
+# factor is largest.
 set -eu
+. test/support/project.sh
 
-package=$PWD
-project=$(mktemp -d)
-trap 'rm -rf "$project"' EXIT
-cd "$project"
-stet new . tool empty
-stet add "$package" local/slices
-
+cp "$package/test/support/timing.stet.in" src/timing.stet
 cat > src/main.stet <<'END'
 import local/slices { Slice }
+import ./timing { best_of, time_of }
 
 const length = 200_000
 const edit_count = 100
 
 // Times an edit that removes `count` items.
 fn best_time<E>(count: Int, remove: fn(edit List<u8>) fails E) -> Duration fails E {
-  var best = 1h
-  for _ in 0..20 {
+  best_of(20, () => {
     var items = List.filled_by(length, i => u8.wrap(i))
-    started = Clock.monotonic()
-    for _ in 0..edit_count { remove(edit items) }
-    best = min(best, Clock.monotonic() - started)
+    time = time_of(() => {
+      for _ in 0..edit_count { remove(edit items) }
+    })
+
     if items != List.filled_by(length - count * edit_count, i => u8.wrap(i + count * edit_count)) {
       panic("the wrong items were removed")
     }
-  }
 
-  best
+    time
+  })
 }
 
 fn main() -> u8 {

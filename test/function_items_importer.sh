@@ -1,13 +1,7 @@
 #!/bin/sh
 # Releases small programs that each make one edit to chunks whose items hold a named function.
 set -eu
-
-package=$PWD
-project=$(mktemp -d)
-trap 'rm -rf "$project"' EXIT
-cd "$project"
-stet new . tool empty
-stet add "$package" local/slices
+. test/support/project.sh
 
 # Prints a program that makes the given edit to each kind of item, after the given first lines of
 # the file and of main.

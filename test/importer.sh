@@ -2,13 +2,7 @@
 # Uses the package as another project would: adds it, runs README.md's examples, and releases a
 # program that makes each generic call. Only that release checks those calls for a user's types.
 set -eu
-
-package=$PWD
-project=$(mktemp -d)
-trap 'rm -rf "$project"' EXIT
-cd "$project"
-stet new . tool empty
-stet add "$package" local/slices
+. test/support/project.sh
 
 awk '/^```/ { inside = /^```stet/; next } inside' "$package/README.md" > src/readme.tests
 grep -q '^test ' src/readme.tests

@@ -2,13 +2,7 @@
 # Edits chunks of several kinds of item, in a program that reads input and must neither panic nor
 # hang. A release proves the generic calls again for each kind, which the package's own proofs don't.
 set -eu
-
-package=$PWD
-project=$(mktemp -d)
-trap 'rm -rf "$project"' EXIT
-cd "$project"
-stet new . tool empty
-stet add "$package" local/slices
+. test/support/project.sh
 
 cat > src/main.stet <<'END'
 must not panic

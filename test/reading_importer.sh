@@ -1,13 +1,7 @@
 #!/bin/sh
 # Releases small programs that read standard input and use the package, and checks what they print.
 set -eu
-
-package=$PWD
-project=$(mktemp -d)
-trap 'rm -rf "$project"' EXIT
-cd "$project"
-stet new . tool empty
-stet add "$package" local/slices
+. test/support/project.sh
 
 status=0
 

@@ -3,13 +3,7 @@
 # package's own proofs, and whether it does depends on the program's `must` lines and on whether it
 # reads input. So this tries each combination of those.
 set -eu
-
-package=$PWD
-project=$(mktemp -d)
-trap 'rm -rf "$project"' EXIT
-cd "$project"
-stet new . tool empty
-stet add "$package" local/slices
+. test/support/project.sh
 
 cat > program <<'END'
 import ./input
