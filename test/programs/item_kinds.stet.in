@@ -1,14 +1,6 @@
-#!/bin/sh
-# Edits chunks of several kinds of item, in a program that reads input and must neither panic nor
-# hang. A release proves the generic calls again for each kind, which the package's own proofs don't.
-set -eu
-. test/support/project.sh
+// Edits chunks, and deletes several slices, on more kinds of item.
 
-cat > src/main.stet <<'END'
-must not panic
-must terminate
-
-import io
+import ./input
 import local/slices { ChunkedList, Chunks, Selection, Slice }
 
 unique type Ticket { number: Int }
@@ -47,9 +39,9 @@ fn assigned<T: Copy>(items: [T]) -> List<T> {
 fn tickets(first: u8) -> List<Ticket> { List.filled_by(4, i => Ticket { number: first + i }) }
 
 fn main() {
-  bytes = io.stdin().read_all()
-  input = bytes.utf8() else return
-  words = input.words().list()
+  bytes = input.bytes()
+  text = bytes.utf8() else return
+  words = text.words().list()
   Console.print("{deleted(tickets(0), tickets(4)).map(chunk => chunk.map(each => each.number))}")
   Console.print(deleted(words, words).map(chunk => chunk.join(" ")).join(","))
   Console.print(assigned(words).join(" "))
@@ -61,19 +53,16 @@ fn main() {
   Console.print("{deleted_many<Int?>([1, 2, none], [3, 4]).map(chunk => chunk.map(n => n else 0))}")
   Console.print("{deleted_many([Tagged { tags: Map.of_pairs([("a", 0.5)]) }], []).size}")
 }
-END
 
-stet release
-printf 'a b c' | out/main > printed
-diff - printed <<'END'
-[[3], [5, 6]]
-,a b
-c c b a a
-[2.5, 2.5, 1.5, 1.5] [0, 0, 1, 1]
-3
-[2, 3, 5]
-c,a
-[[3.5], []]
-[[0], []]
-2
-END
+// Input: a b c
+// Output:
+// [[3], [5, 6]]
+// ,a b
+// c c b a a
+// [2.5, 2.5, 1.5, 1.5] [0, 0, 1, 1]
+// 3
+// [2, 3, 5]
+// c,a
+// [[3.5], []]
+// [[0], []]
+// 2

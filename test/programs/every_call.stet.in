@@ -1,11 +1,6 @@
-#!/bin/sh
-# Releases a program that makes every public call. A release can refuse code that passes the
-# package's own proofs, and whether it does depends on the program's `must` lines and on whether it
-# reads input. So this tries each combination of those.
-set -eu
-. test/support/project.sh
+// Makes every public call. Make a method's call on a variable that's named for its type, or `layout`
+// for a Chunks, since that's how release_large.sh checks that none is missing.
 
-cat > program <<'END'
 import ./input
 import local/slices { ChunkedList, Chunks, EditPlan, Length, Selection, Slice, Step }
 
@@ -17,8 +12,8 @@ fn combine(selection: Selection, slice: Slice, number: Int) {
 }
 
 fn split(sizes: [Int], slice: Slice) {
-  chunks = Chunks.new(sizes)
-  Console.print("{chunks.plan(slice.resolve(chunks.length())).map(piece => piece.chunk)}")
+  layout = Chunks.new(sizes)
+  Console.print("{layout.plan(slice.resolve(layout.length())).map(piece => piece.chunk)}")
 }
 
 fn edited<T: Copy>(take items: List<T>, slice: Slice, selection: Selection) -> List<T> {
@@ -31,34 +26,34 @@ fn edited<T: Copy>(take items: List<T>, slice: Slice, selection: Selection) -> L
 
 fn edited_by_plans<T: Copy>(items: [T], slice: Slice, selection: Selection) -> List<T> {
   var stored: List<List<T>> = [copy items, [], copy items]
-  var chunks = Chunks.new([items.size, 0, items.size])
-  assign_by(slice.plan_assign(chunks, items.size), edit stored, edit chunks, items)
+  var layout = Chunks.new([items.size, 0, items.size])
+  assign_by(slice.plan_assign(layout, items.size), edit stored, edit layout, items)
   values = selection.read(items)
-  assign_by(selection.plan_assign(chunks, values.size), edit stored, edit chunks, values)
-  delete_by(selection.plan_delete(chunks), edit stored, edit chunks)
-  plan = slice.plan_delete(chunks)
-  delete_by(plan, edit stored, edit chunks)
-  Console.print("{plan.parts.map(part => part.keeps_none())} {chunks.sizes()}")
-  Console.print("{chunks.chunk_count()} {chunks.size_of(2) else -1}")
+  assign_by(selection.plan_assign(layout, values.size), edit stored, edit layout, values)
+  delete_by(selection.plan_delete(layout), edit stored, edit layout)
+  plan = slice.plan_delete(layout)
+  delete_by(plan, edit stored, edit layout)
+  Console.print("{plan.parts.map(part => part.keeps_none())} {layout.sizes()}")
+  Console.print("{layout.chunk_count()} {layout.size_of(2) else -1}")
   stored.flat_map(chunk => chunk)
 }
 
-fn assign_by<T: Copy>(plan: EditPlan, edit stored: List<List<T>>, edit chunks: Chunks, values: [T]) {
+fn assign_by<T: Copy>(plan: EditPlan, edit stored: List<List<T>>, edit layout: Chunks, values: [T]) {
   from values
 
   for part in plan.parts {
     if edit stored.get(part.chunk) is some(items) { part.assign(edit items, values) }
   }
 
-  chunks.update(plan)
+  layout.update(plan)
 }
 
-fn delete_by<T>(plan: EditPlan, edit stored: List<List<T>>, edit chunks: Chunks) {
+fn delete_by<T>(plan: EditPlan, edit stored: List<List<T>>, edit layout: Chunks) {
   for part in plan.parts {
     if edit stored.get(part.chunk) is some(items) { part.delete(edit items) }
   }
 
-  chunks.update(plan)
+  layout.update(plan)
 }
 
 fn edited_in_memory<T: Copy>(items: [T], slice: Slice, selection: Selection) -> List<T> {
@@ -94,9 +89,9 @@ fn print_failures(selection: Selection) {
   _ = selection.read(items[..1]) catch failure { Console.print("{failure}") }
   selection.assign(edit items, []) catch failure { Console.print("{failure}") }
   _ = Chunks.new([-1]) catch failure { Console.print("{failure}") }
-  var chunks = Chunks.new([9_223_372_036_854_775_807])
-  _ = Slice { stop: 0 }.plan_assign(chunks, 1) catch failure { Console.print("{failure}") }
-  chunks.update(Slice {}.plan_delete(Chunks.new([1]))) catch failure { Console.print("{failure}") }
+  var layout = Chunks.new([9_223_372_036_854_775_807])
+  _ = Slice { stop: 0 }.plan_assign(layout, 1) catch failure { Console.print("{failure}") }
+  layout.update(Slice {}.plan_delete(Chunks.new([1]))) catch failure { Console.print("{failure}") }
 }
 
 fn main() {
@@ -128,76 +123,42 @@ fn main() {
   Console.print("{cells(without_many(columns, slices, selections))}")
   print_failures(selection)
 }
-END
 
-# A new public call has to be added above, on a variable that's named for its type.
-calls=$(cd "$package" && grep -lx -e 'pub module' -e 'part of slices' *.stet |
-  while read -r file; do sed -n 's/^pub fn \([A-Za-z0-9_.]*\).*/\1/p' "$file"; done)
-test -n "$calls"
-for call in $calls; do
-  sed 's/chunked_list/ChunkedList/g' program | grep -qiF "$call(" ||
-    { echo "the program never calls $call"; exit 1; }
-done
-
-cat > expected <<'END'
-3 0
-true true false
-[3] [1, 3]
-2 [1, 3]
-[2, 0]
-[1, 3]
-a c
-ac
-false
-[false] [3, 0, 3]
-3 3
-[1, 3, 1, 2, 4, 5]
-[false] [3, 0, 3]
-3 3
-a c a b d e
-6 0
-[1, 3, 1, 2, 4, 5]
-6 0
-a c a b d e
-6 0
-acabde
-[1, 3, 1, 5, 1, 4]
-a c a e a d
-acaead
-[8, 4]
-[false] [3, 0, 3]
-3 3
-[8, 4, 8, 8, 4, 4]
-6 0
-[8, 4, 8, 8, 4, 4]
-[8, 4, 8, 4, 8, 4]
-position 3 is selected, but the length is 1
-each position needs one value: 2 selected, 0 given
-chunk 0 has a negative size
-the length after the edit doesn't fit in an Int: 9223372036854775807 kept, 1 given
-the layout's length isn't the 1 that the plan was made for
-END
-
-cat > no_input <<'END'
-pub fn bytes() -> List<u8> { copy "abcde".bytes }
-END
-
-cat > standard_input <<'END'
-import io
-
-pub fn bytes() -> List<u8> { io.stdin().read_all() }
-END
-
-status=0
-for input in no_input standard_input; do
-  cp $input src/input.stet
-  for panics in '' 'must only panic explicitly' 'must not panic'; do
-    for ends in '' 'must terminate'; do
-      printf '%s\n' "$panics" "$ends" | cat - program > src/main.stet
-      stet release && printf abcde | out/main > printed && diff expected printed ||
-        { echo "case failed: $input [$panics] [$ends]"; status=1; }
-    done
-  done
-done
-
-exit $status
+// Input: abcde
+// Output:
+// 3 0
+// true true false
+// [3] [1, 3]
+// 2 [1, 3]
+// [2, 0]
+// [1, 3]
+// a c
+// ac
+// false
+// [false] [3, 0, 3]
+// 3 3
+// [1, 3, 1, 2, 4, 5]
+// [false] [3, 0, 3]
+// 3 3
+// a c a b d e
+// 6 0
+// [1, 3, 1, 2, 4, 5]
+// 6 0
+// a c a b d e
+// 6 0
+// acabde
+// [1, 3, 1, 5, 1, 4]
+// a c a e a d
+// acaead
+// [8, 4]
+// [false] [3, 0, 3]
+// 3 3
+// [8, 4, 8, 8, 4, 4]
+// 6 0
+// [8, 4, 8, 8, 4, 4]
+// [8, 4, 8, 4, 8, 4]
+// position 3 is selected, but the length is 1
+// each position needs one value: 2 selected, 0 given
+// chunk 0 has a negative size
+// the length after the edit doesn't fit in an Int: 9223372036854775807 kept, 1 given
+// the layout's length isn't the 1 that the plan was made for
