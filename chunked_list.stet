@@ -40,8 +40,7 @@ fn first_peak(size: Size) -> Length {
 }
 
 // Makes a change to one chunk, and then gives back the room that it no longer needs. Every edit
-// goes through here. It can't be a method, since the layout is out of date in the middle of an
-// edit.
+// goes through here. It can't be a method, since the layout is out of date until the edit ends.
 inline fn edit_chunk<T>(
   edit chunks: List<List<T>>,
   edit peaks: List<Length>,

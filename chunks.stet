@@ -87,7 +87,7 @@ fn Chunks.items_in(self, chunk: Size) -> Length {
 }
 
 // Whether an edit may name this chunk. With no chunks, its values need somewhere to go, so it may
-// name chunk 0, which is empty until resizing it creates it.
+// name chunk 0, which counts as empty, and which the edit then creates.
 fn Chunks.can_edit(self, chunk: Size) -> Bool { chunk < @total_chunks or chunk == 0 }
 
 // Lists each chunk's size, which is what `Chunks.new` takes.

@@ -35,6 +35,7 @@ fn Marks.remove_from<T>(self, edit items: List<T>) {
   proof none_marked_before(self, items, lowest)
   var removed = 0
   for at in lowest..items.size {
+    // The sizes are stated apart, so that they don't rest on the invariants about items.
     invariant items.size == old items.size and 0 <= removed <= at
 
     // The items that stay are gathered at the front, and those from `at` on haven't moved.

@@ -5,7 +5,7 @@ part of slices
 // Returns selections that have the same positions between them, and aren't empty. Those with the
 // same stride that overlap become one, or each would be walked through, however many there were.
 fn merged(selections: [Selection]) -> List<Selection> {
-  claim every each in result { each.count > 0 }
+  claim every selection in result { selection.count > 0 }
   claim every position: Int {
     any_selects(result, position) == any_selects(selections, position)
   }
@@ -60,7 +60,7 @@ proof fn merged_fit(selections: [Selection], fewer: [Selection], length: Int) {
 
   claim all_lie_within(fewer, length)
 
-  prove every each in fewer {
-    every i in 0..each.count { any_selects(fewer, each.position(i)) }
+  prove every selection in fewer {
+    every i in 0..selection.count { any_selects(fewer, selection.position(i)) }
   }
 }

@@ -1,5 +1,5 @@
-// Makes every public call. Make a method's call on a variable that's named for its type, or `layout`
-// for a Chunks, since that's how release_large.sh checks that none is missing.
+// Makes every public call. Make a method's call on a variable that's named for its type, or
+// `layout` for a Chunks, since that's how release_large.sh checks that none is missing.
 
 import ./input
 import local/slices { ChunkedList, Chunks, EditPlan, Length, Selection, Slice, Step }
@@ -38,7 +38,12 @@ fn edited_by_plans<T: Copy>(items: [T], slice: Slice, selection: Selection) -> L
   stored.flat_map(chunk => chunk)
 }
 
-fn assign_by<T: Copy>(plan: EditPlan, edit stored: List<List<T>>, edit layout: Chunks, values: [T]) {
+fn assign_by<T: Copy>(
+  plan: EditPlan,
+  edit stored: List<List<T>>,
+  edit layout: Chunks,
+  values: [T],
+) {
   from values
 
   for part in plan.parts {

@@ -1,6 +1,6 @@
 
-// Callers copy README.md's `carry_out`, so it has to be safe whatever is stored. test/readme.sh adds
-// this to the example that declares it.
+// Callers copy README.md's `carry_out`, so it has to be safe whatever is stored. test/readme.sh
+// adds this to the example that declares it.
 
 type Few = Int where 0 <= it <= 3
 
