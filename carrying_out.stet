@@ -101,7 +101,7 @@ pub fn Chunks.update(edit self, plan: EditPlan) fails NotAsPlanned {
 
   if @length() != plan.old_length { fail :length(plan.old_length) }
   for part in plan.parts {
-    if not @can_edit(part.chunk) or @items_in(part.chunk) != part.old_size {
+    if part.chunk >= editable_count(@chunk_count()) or @items_in(part.chunk) != part.old_size {
       fail :chunk(part.chunk)
     }
   }

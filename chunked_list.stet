@@ -178,7 +178,7 @@ fn ChunkedList.write<T: Copy>(edit self, plan: EditPlan, values: [T]) {
   claim @layout.describes(@chunks) and are_snug(@chunks, @peaks)
   claim plan.edits_chunks_as(old @chunks, values, @chunks)
 
-  // A plan may name a chunk that doesn't exist yet, as `Chunks.can_edit` says.
+  // A plan may name a chunk that doesn't exist yet, as `editable_count` says.
   if plan.parts.first()?.chunk == @chunks.size {
     @chunks.push([])
     @peaks.push(0)

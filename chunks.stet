@@ -86,9 +86,9 @@ fn Chunks.items_in(self, chunk: Size) -> Length {
   if chunk + 1 < @starts.size { @starts[chunk + 1] - @starts[chunk] } else { 0 }
 }
 
-// Whether an edit may name this chunk. With no chunks, its values need somewhere to go, so it may
-// name chunk 0, which counts as empty, and which the edit then creates.
-fn Chunks.can_edit(self, chunk: Size) -> Bool { chunk < @total_chunks or chunk == 0 }
+// The number of chunks that an edit may name. With no chunks, its values need somewhere to go, so
+// it may name chunk 0, which counts as empty, and which the edit then creates.
+fn editable_count(chunk_count: Size) -> Size { max(chunk_count, 1) }
 
 // Lists each chunk's size, which is what `Chunks.new` takes.
 pub fn Chunks.sizes(self) -> List<Int> {
@@ -120,7 +120,7 @@ fn Chunks.resize(edit self, plan: EditPlan) {
   if plan.parts.all(part => part.new_size == part.old_size) { return }
   highest = plan.nth_lowest_part(plan.parts.size - 1).chunk
   @starts.grow_to(highest + 2, @length())
-  @total_chunks = max(@total_chunks, highest + 1)
+  @total_chunks = editable_count(@total_chunks)
   spec before = @starts
   var shift = 0, done = 0
   for chunk in plan.nth_lowest_part(0).chunk..@starts.size - 1 {
